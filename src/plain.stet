@@ -1,0 +1,89 @@
+// The plain version: one sample, with a byte for each site, and one swap at a time. It's what the
+// fast version is checked and timed against, so it shares none of that one's layout or arithmetic.
+import ./physics { Chances, Edge, even_chance }
+
+pub type Coordinate = Int where 0 <= it < 1024
+pub data Site { x: Coordinate, y: Coordinate, z: Coordinate }
+pub type Axis = x | y | z
+
+// `is_b` has the site (x, y, z) at (z * edge + y) * edge + x.
+pub data Crystal { edge: Edge, is_b: List<Bool> } where is_b.size == edge * edge * edge
+
+// Offers a swap between a site and the next one along the axis. `draw` gives the random number.
+pub inline fn Crystal.offer_swap(
+  edit self,
+  site: Site,
+  axis: Axis,
+  chances: Chances,
+  draw: fn() -> u32,
+) {
+  claim @is_b.count(atom => atom) == (old @is_b).count(atom => atom)
+
+  other = @next_along(site, axis)
+  if @holds_b(site) == @holds_b(other) { return }
+
+  // The bond between the two is counted from both ends, and stays unlike. The other ten all change.
+  unlike = @unlike_neighbors(site) + @unlike_neighbors(other) - 2
+  if accepts(chances, 5 - unlike, draw()) { @is_b.swap(@index(site), @index(other)) }
+}
+
+// Whether a swap that adds 2 * steps unlike bonds goes ahead, given its random number.
+pub fn accepts(chances: Chances, steps: Int, number: u32) -> Bool {
+  require -5 <= steps <= 5
+
+  if steps > 0 {
+    number < chances.uphill[steps - 1]
+  } else if steps < 0 {
+    number >= chances.uphill[-steps - 1]
+  } else {
+    number < even_chance
+  }
+}
+
+pub fn Crystal.b_count(self) -> Int { @is_b.count(atom => atom) }
+
+// The energy, in units of the attraction.
+pub fn Crystal.unlike_bonds(self) -> Int {
+  var ends = 0
+  each_site(@edge, site => { ends += @unlike_neighbors(site) })
+  ends / 2
+}
+
+pub inline fn Crystal.holds_b(self, site: Site) -> Bool { @is_b[@index(site)] }
+
+// Visits the sites in the order of `is_b`.
+pub inline fn each_site(edge: Edge, visit: fn(Site)) {
+  for z in 0..edge {
+    for y in 0..edge {
+      for x in 0..edge { visit(Site { x, y, z }) }
+    }
+  }
+}
+
+inline fn Crystal.unlike_neighbors(self, site: Site) -> Int {
+  own = @holds_b(site)
+  Int(@holds_b(Site { ..site, x: @after(site.x) }) != own)
+    + Int(@holds_b(Site { ..site, x: @before(site.x) }) != own)
+    + Int(@holds_b(Site { ..site, y: @after(site.y) }) != own)
+    + Int(@holds_b(Site { ..site, y: @before(site.y) }) != own)
+    + Int(@holds_b(Site { ..site, z: @after(site.z) }) != own)
+    + Int(@holds_b(Site { ..site, z: @before(site.z) }) != own)
+}
+
+inline fn Crystal.next_along(self, site: Site, axis: Axis) -> Site {
+  match axis {
+    :x => Site { ..site, x: @after(site.x) }
+    :y => Site { ..site, y: @after(site.y) }
+    :z => Site { ..site, z: @after(site.z) }
+  }
+}
+
+inline fn Crystal.index(self, site: Site) -> Int { (site.z * @edge + site.y) * @edge + site.x }
+
+inline fn Crystal.after(self, at: Int) -> Int {
+  if at == @edge - 1 { 0 } else { at + 1 }
+}
+
+inline fn Crystal.before(self, at: Int) -> Int {
+  if at == 0 { @edge - 1 } else { at - 1 }
+}
