@@ -5,6 +5,8 @@
 // sites. At 1024, the samples take 8 GiB.
 pub type Edge = Int where 3 <= it <= 1024, "has to be from 3 to 1024"
 
+pub type Axis = x | y | z
+
 // A sample's number is its bit's position in each word.
 pub const sample_count = 64
 pub type Sample = Int where 0 <= it < sample_count, "has to be from 0 to 63"

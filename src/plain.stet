@@ -1,10 +1,9 @@
 // The plain version: one sample, with a byte for each site, and one swap at a time. It's what the
 // fast version is checked and timed against, so it shares none of that one's layout or arithmetic.
-import ./physics { Chances, Edge, even_chance }
+import ./physics { Axis, Chances, Edge, even_chance }
 
 pub type Coordinate = Int where 0 <= it < 1024
 pub data Site { x: Coordinate, y: Coordinate, z: Coordinate }
-pub type Axis = x | y | z
 
 // `is_b` has the site (x, y, z) at (z * edge + y) * edge + x.
 pub data Crystal { edge: Edge, is_b: List<Bool> } where is_b.size == edge * edge * edge

@@ -1,0 +1,42 @@
+// The random choices that decide swaps. Each sample has a u32 of its own for each swap that's
+// offered. They all come from one SplitMix64 sequence, which can be read at any position. So the
+// fast version works out only the digits that it needs, in any order and on any core, and the plain
+// version can still find the same numbers without knowing anything about the other samples.
+import splitmix
+import ./physics { Axis, Edge, Sample }
+
+// A number's binary digits are read from the top, so the one at place 0 is worth 2^31.
+pub const places = 32
+
+pub type Choices { edge: Edge, start: u64 }
+
+// A position in the sequence. One offer takes the next `places` words, and each of those has one
+// digit of all 64 samples' numbers.
+pub type Position = u64
+
+pub fn Choices.new(seed: u64, edge: Edge) -> Choices { Choices { edge, start: splitmix.mix(seed) } }
+
+// Returns the position of the first in a line of `edge` offers. No two offers share a word until
+// 2^59 have been made, which would take a century.
+pub fn Choices.for_line(self, sweep: Int, plane: Int, line: Int, axis: Axis) -> Position {
+  skip_offers(@start, (((sweep * @edge + plane) * @edge + line) * 3 + Int(axis)) * @edge)
+}
+
+pub inline fn skip_offers(from: Position, count: Int) -> Position {
+  from +% u64.wrap(count) *% (splitmix.increment *% places)
+}
+
+// Returns a word with every sample's digit at one place.
+pub inline fn digits(offer: Position, place: Int) -> u64 {
+  splitmix.mix(offer +% u64.wrap(place) *% splitmix.increment)
+}
+
+// Returns one sample's whole number.
+pub fn number(offer: Position, sample: Sample) -> u32 {
+  var total: u32 = 0
+  for place in 0..places {
+    total = (total << 1) | u32((digits(offer, place) >> sample) & 1)
+  }
+
+  total
+}
