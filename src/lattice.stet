@@ -1,0 +1,159 @@
+// All 64 samples, with a word for each site.
+//
+// The sites are stored in lines that run along the cube's long diagonal. Bonds that are one step
+// apart along that diagonal never have ends that are neighbors, whichever way they point. So a
+// whole line of swaps can be decided at once, and each of its neighbors is another run of words.
+//
+// The site at `at` on line `line` of plane `plane` has x = plane + at, y = line + at and z = at,
+// modulo the edge. So a step in x leads to the next plane, a step in y to the next line, and a step
+// down in z to the next plane, the next line and the position before.
+import parallel
+import splitmix
+import ./physics { Edge, Sample, sample_count }
+import ./plain
+import ./swaps { lanes }
+
+// A line has copies of its other end on both sides, so that it can be read from a shifted start.
+const margin = 2
+
+// `words` has the lines one after another, each with its margins, and padded to whole vectors.
+type Plane { edge: Edge, words: List<u64> }
+
+pub type Lattice { pub readonly edge: Edge, planes: List<Plane> }
+
+// A number for each sample.
+pub type Counts = [Int; sample_count]
+
+// Gives each sample exactly `b_count` atoms of B, in a random arrangement of its own.
+pub fn Lattice.mixed(edge: Edge, b_count: Int, seed: u64) -> Lattice {
+  require 0 <= b_count <= edge * edge * edge
+
+  // Flipping the seed starts this far from the numbers that decide swaps.
+  var dealer = Dealer {
+    position: splitmix.mix(~seed),
+    sites_left: u64(edge * edge * edge),
+    b_left: [u64(b_count); sample_count],
+  }
+
+  var planes = List.filled_by(edge, _ => Plane.new(edge))
+  for edit plane in planes {
+    for line in 0..edge {
+      start = plane.start(line)
+      dealer.deal(edit plane.words[start..start + edge])
+      plane.refresh_margins(line)
+    }
+  }
+
+  Lattice { edge, planes }
+}
+
+pub fn Lattice.site(self, x: Int, y: Int, z: Int) -> u64 {
+  require 0 <= x < @edge, 0 <= y < @edge, 0 <= z < @edge
+
+  @planes[(x - z).floor_mod(@edge)].line((y - z).floor_mod(@edge), 0)[z]
+}
+
+// Copies one sample out, for the plain version.
+pub fn Lattice.crystal(self, sample: Sample) -> plain.Crystal {
+  var is_b = List<Bool>()
+  plain.each_site(@edge, at => is_b.push((@site(at.x, at.y, at.z) >> sample) & 1 == 1))
+  plain.Crystal { edge: @edge, is_b }
+}
+
+pub fn Lattice.b_counts(self) -> Counts {
+  @count_by_line((plane, line, edit counts) => {
+    count_bits(@planes[plane].line(line, 0)[..@edge], edit counts)
+  })
+}
+
+// Each sample's energy, in units of the attraction.
+pub fn Lattice.unlike_bonds(self) -> Counts {
+  @count_by_line((plane, line, edit counts) => {
+    here = @planes[plane]
+    next = @planes[wrap(plane + 1, @edge)]
+    own = here.line(line, 0)[..@edge]
+    for neighbors in [next.line(line, 0), here.line(line + 1, 0), next.line(line + 1, -1)] {
+      count_differences(own, neighbors[..@edge], edit counts)
+    }
+  })
+}
+
+fn Lattice.count_by_line(self, count: pure fn(Int, Int, edit Counts)) -> Counts {
+  parallel.fold(
+    @edge,
+    @edge,
+    [0; sample_count],
+    (edit counts, plane) => {
+      for line in 0..@edge { count(plane, line, edit counts) }
+    },
+    (edit counts, take part) => {
+      for sample in 0..sample_count { counts[sample] += part[sample] }
+    },
+  )
+}
+
+simd fn count_bits(words: [u64], edit counts: Counts) {
+  for word in words { tally(word, edit counts) }
+}
+
+simd fn count_differences(a: [u64], b: [u64], edit counts: Counts) {
+  require a.size == b.size
+
+  for i, word in a { tally(word ^ b[i], edit counts) }
+}
+
+inline fn tally(word: u64, edit counts: Counts) {
+  for sample in 0..sample_count { counts[sample] += Int((word >> sample) & 1) }
+}
+
+// Deals B to each site with a chance of b_left / sites_left. That makes every arrangement equally
+// likely, and uses up the B exactly.
+type Dealer { position: u64, sites_left: u64, b_left: [u64; sample_count] }
+
+simd fn Dealer.deal(edit self, edit sites: [u64]) {
+  for edit site in sites {
+    var word: u64 = 0
+    for sample in 0..sample_count {
+      random = splitmix.mix(@position +% u64(sample) *% splitmix.increment) >> 32
+      is_b = u64((random * @sites_left) >> 32 < @b_left[sample])
+      @b_left[sample] -= is_b
+      word |= is_b << sample
+    }
+
+    site = word
+    @position = @position +% sample_count *% splitmix.increment
+    @sites_left -= 1
+  }
+}
+
+fn Plane.new(edge: Edge) -> Plane {
+  Plane { edge, words: List.filled(edge * stride(edge), u64(0)) }
+}
+
+// Returns a line's words and its padding, starting at position `shift`. The line's number wraps.
+inline fn Plane.line(self, line: Int, shift: Int) -> [u64] {
+  require -margin <= shift <= margin
+
+  start = @start(line) + shift
+  @words[start..start + padded(@edge)]
+}
+
+inline fn Plane.start(self, line: Int) -> Int { wrap(line, @edge) * stride(@edge) + margin }
+
+inline fn Plane.refresh_margins(edit self, line: Int) {
+  start = @start(line)
+  for i in 0..margin {
+    @words[start + @edge + i] = @words[start + i]
+    @words[start - 1 - i] = @words[start + @edge - 1 - i]
+  }
+}
+
+inline fn padded(edge: Edge) -> Int { edge.round_up(lanes) }
+inline fn stride(edge: Edge) -> Int { padded(edge) + 2 * margin }
+
+// The same as `floor_mod`, without dividing, for a number that's at most one lap out.
+inline fn wrap(at: Int, size: Int) -> Int {
+  require -size <= at < 2 * size
+
+  if at < 0 { at + size } else if at >= size { at - size } else { at }
+}
