@@ -9,9 +9,11 @@
 // down in z to the next plane, the next line and the position before.
 import parallel
 import splitmix
-import ./physics { Edge, Sample, sample_count }
+import ./choices { Choices }
+import ./physics { Axis, Chances, Edge, Sample, sample_count }
 import ./plain
-import ./swaps { lanes }
+import ./slabs
+import ./swaps { Offers, SlicedChances, lanes }
 
 // A line has copies of its other end on both sides, so that it can be read from a shifted start.
 const margin = 2
@@ -45,6 +47,27 @@ pub fn Lattice.mixed(edge: Edge, b_count: Int, seed: u64) -> Lattice {
   }
 
   Lattice { edge, planes }
+}
+
+// Offers a swap across every bond of every sample. `number` counts the sweeps before this one.
+pub fn Lattice.sweep(edit self, chances: Chances, choices: Choices, number: Int) {
+  sweep = Sweep { edge: @edge, chances: SlicedChances.new(chances), choices, number }
+  bounds = slabs.bounds(@edge)
+  parallel.parts(edit @planes, bounds, (i, edit slab) => {
+    for plane in slabs.inside(bounds[i], bounds[i + 1]) {
+      sweep.visit(edit slab, plane - bounds[i], plane)
+    }
+  })
+
+  // Turning the list of planes brings each seam inside a slab. No words are moved.
+  @planes.rotate_left(slabs.seam_reach)
+  parallel.parts(edit @planes, bounds, (i, edit slab) => {
+    for plane in slabs.seam(bounds[i + 1]) {
+      sweep.visit(edit slab, plane - bounds[i] - slabs.seam_reach, plane % sweep.edge)
+    }
+  })
+
+  @planes.rotate_left(@edge - slabs.seam_reach)
 }
 
 pub fn Lattice.site(self, x: Int, y: Int, z: Int) -> u64 {
@@ -106,6 +129,63 @@ inline fn tally(word: u64, edit counts: Counts) {
   for sample in 0..sample_count { counts[sample] += Int((word >> sample) & 1) }
 }
 
+type Sweep { edge: Edge, chances: SlicedChances, choices: Choices, number: Int }
+
+// Offers a swap across every bond that starts in one plane, which is at `index` in the slab.
+fn Sweep.visit(self, edit slab: [Plane], index: Int, plane: Int) {
+  here = index.floor_mod(slab.size)
+  next = wrap(here + 1, slab.size)
+  var accepted = List.filled(padded(@edge), u64(0))
+  for line in 0..@edge {
+    for axis in Axis.all {
+      first = @choices.for_line(@number, plane, line, axis)
+      swaps.decide(Origin { slab, index: here, line }.offers(axis), @chances, first, edit accepted)
+
+      // Two atoms that differ are swapped by flipping both.
+      flips = accepted[..@edge]
+      slab[here].flip(line, flips)
+      match axis {
+        :x => slab[next].flip(line, flips)
+        :y => slab[here].flip(line + 1, flips)
+        :z => slab[next].flip_one_back(line + 1, flips)
+      }
+    }
+  }
+}
+
+// A line of a slab.
+type Origin { slab: [Plane], index: Int, line: Int }
+
+// Finds the sites around a line of bonds. The second site of each is one step along x or y, or one
+// step down z.
+inline fn Origin.offers(self, axis: Axis) -> Offers {
+  match axis {
+    :x => Offers {
+      first: @at(0, 0, 0),
+      second: @at(1, 0, 0),
+      around_first: [@at(-1, 0, 0), @at(0, 1, 0), @at(0, -1, 0), @at(0, 0, 1), @at(0, 0, -1)],
+      around_second: [@at(2, 0, 0), @at(1, 1, 0), @at(1, -1, 0), @at(1, 0, 1), @at(1, 0, -1)],
+    }
+    :y => Offers {
+      first: @at(0, 0, 0),
+      second: @at(0, 1, 0),
+      around_first: [@at(0, -1, 0), @at(1, 0, 0), @at(-1, 0, 0), @at(0, 0, 1), @at(0, 0, -1)],
+      around_second: [@at(0, 2, 0), @at(1, 1, 0), @at(-1, 1, 0), @at(0, 1, 1), @at(0, 1, -1)],
+    }
+    :z => Offers {
+      first: @at(0, 0, 0),
+      second: @at(0, 0, -1),
+      around_first: [@at(0, 0, 1), @at(1, 0, 0), @at(-1, 0, 0), @at(0, 1, 0), @at(0, -1, 0)],
+      around_second: [@at(0, 0, -2), @at(1, 0, -1), @at(-1, 0, -1), @at(0, 1, -1), @at(0, -1, -1)],
+    }
+  }
+}
+
+// Returns the sites that are at this offset from each of the line's.
+inline fn Origin.at(self, x: Int, y: Int, z: Int) -> [u64] {
+  @slab[wrap(@index + x - z, @slab.size)].line(@line + y - z, z)
+}
+
 // Deals B to each site with a chance of b_left / sites_left. That makes every arrangement equally
 // likely, and uses up the B exactly.
 type Dealer { position: u64, sites_left: u64, b_left: [u64; sample_count] }
@@ -139,6 +219,26 @@ inline fn Plane.line(self, line: Int, shift: Int) -> [u64] {
 }
 
 inline fn Plane.start(self, line: Int) -> Int { wrap(line, @edge) * stride(@edge) + margin }
+
+inline fn Plane.flip(edit self, line: Int, flips: [u64]) {
+  start = @start(line)
+  flip_all(edit @words[start..start + @edge], flips)
+  @refresh_margins(line)
+}
+
+// Applies `flips[i]` at position i - 1, so the first wraps around to the line's end.
+inline fn Plane.flip_one_back(edit self, line: Int, flips: [u64]) {
+  start = @start(line)
+  flip_all(edit @words[start..start + @edge - 1], flips[1..])
+  @words[start + @edge - 1] ^= flips[0]
+  @refresh_margins(line)
+}
+
+simd fn flip_all(edit words: [u64], flips: [u64]) {
+  require words.size == flips.size
+
+  for i in 0..words.size { words[i] ^= flips[i] }
+}
 
 inline fn Plane.refresh_margins(edit self, line: Int) {
   start = @start(line)

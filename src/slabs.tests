@@ -1,0 +1,13 @@
+test "at every size, a sweep visits each plane once" {
+  for edge in 3..=1024 {
+    expect plane_order(edge).sorted() == List.filled_by(edge, i => i)
+  }
+}
+
+// The lattice wraps around within a slab, which is only right if that slab is the whole lattice.
+test "where there are several slabs, each is thick enough for a seam" {
+  for edge in 3..=1024 {
+    starts = bounds(edge)
+    expect starts.size == 2 or every i in 1..starts.size { starts[i] - starts[i - 1] >= 6 }
+  }
+}
