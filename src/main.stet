@@ -1,11 +1,65 @@
 import cli
+import system
+import ./experiment { Experiment, Setup }
+import ./physics { Attraction, Edge }
+import ./report
+import ./schedule { Schedule, Sweeps }
+
+type Fraction = F64 where 0.0 < it < 1.0, "has to be between 0 and 1"
 
 // Cools 64 samples of a two-ingredient crystal, and reports how much they clump.
-data Options {}
+data Options {
+  size: Edge = 32,              // sites along each edge of the cube
+  fraction: Fraction = 0.5,     // the share of the sites that hold B
+  attraction: Attraction = 12,  // how far a like pair's energy is below an unlike pair's
+  // kelvins, as T or FROM:TO:STEP, with commas between them. @N after one sets its sweeps
+  schedule: Text = "500:100:20",
+  sweeps: Sweeps = 500,  // sweeps at each temperature
+  seed: u64 = 1,         // chooses the random numbers
+}
 
-Options is cli.Cli
+Options is cli.Cli {
+  attraction as "--attraction MEV", schedule as "--schedule LIST"
+}
+
+fn read_setup(options: Options) -> Setup {
+  sites = options.size * options.size * options.size
+  b_count = (options.fraction * F64(sites)).round().to_int() else panic("a fraction is below 1")
+  if b_count == 0 or b_count == sites {
+    fail cli.invalid("alloys", "--fraction leaves no atoms of one ingredient at this --size")
+  }
+
+  Setup { edge: options.size, b_count, attraction: options.attraction, seed: options.seed }
+}
+
+fn read_schedule(options: Options) -> Schedule {
+  Schedule.parse(options.schedule) catch e {
+    fail cli.invalid(
+      "alloys",
+      "the part {e.text} of --schedule isn't like 300, 500:100:20 or 300@1000. A temperature is from 0 to 1000000, with up to three decimals, and a step is above 0",
+    )
+  }
+}
+
+// Each row is shown as soon as it's known, since a run may take hours.
+fn show(lines: Str) {
+  Console.print(lines)
+  _ = Stdout.flush()
+}
+
+fn cool(options: Options, setup: Setup, stages: Schedule) {
+  show(report.heading(setup))
+  var experiment = Experiment.new(setup)
+  stages.each_stage(options.sweeps, stage => {
+    experiment.run(stage)
+    show(report.row(experiment.measure(stage.temperature)))
+  })
+}
 
 fn main() -> u8 {
-  _ = cli.read<Options>("alloys") catch e { return cli.report(e) }
+  options = cli.read<Options>("alloys") catch e { return cli.report(e) }
+  setup = read_setup(options) catch e { return cli.report(e) }
+  stages = read_schedule(options) catch e { return cli.report(e) }
+  cool(options, setup, stages)
   0
 }

@@ -1,0 +1,49 @@
+// These tests run the real main on a simulated machine.
+import server/scenarios { CommandResult, run_command }
+
+fn with_tool(scene: fn()) { scenarios.run(main, autostart: false, scene) }
+
+fn refusal(message: Str) -> CommandResult {
+  CommandResult { exit_code: 2, stderr: "alloys: {message} (see --help)\n" }
+}
+
+test "it prints a row for each temperature" with scenarios {
+  with_tool(() => {
+    run = run_command("--size 3 --fraction 0.07 --schedule 0.5:0:0.5 --sweeps 100")
+    expect run.exit_code == 0
+    expect run.stdout.starts_with("""
+      64 samples of 3 x 3 x 3 sites, each with 25 A and 2 B
+      Attraction 12 meV, seed 1
+
+         kelvin  clumping   error  0 = mixed                            separated = 1
+            0.5    0.1333  0.0000  ██████▋
+              0    0.1333  0.0000  ██████▋
+      """)
+  })
+}
+
+test "the seed decides the results" with scenarios {
+  with_tool(() => {
+    options = "--size 4 --schedule 300@3"
+    first = run_command("{options} --seed 5").stdout
+    expect run_command("{options} --seed 5").stdout == first
+    expect run_command("{options} --seed 6").stdout.lines()[4] != first.lines()[4]
+  })
+}
+
+test "options that make no sense are refused" with scenarios {
+  with_tool(() => {
+    expect run_command("--size 2") == refusal("--size: has to be from 3 to 1024")
+    expect run_command("--size 1025") == refusal("--size: has to be from 3 to 1024")
+    expect run_command("--fraction 1") == refusal("--fraction: has to be between 0 and 1")
+    expect run_command("--attraction -1") == refusal("--attraction: can't be negative")
+    expect run_command("--sweeps -1") == refusal("--sweeps: can't be negative")
+    for fraction in ["0.01", "0.99"] {
+      expect run_command("--size 3 --fraction {fraction}")
+        == refusal("--fraction leaves no atoms of one ingredient at this --size")
+    }
+
+    run = run_command("--schedule 300,3:4")
+    expect run.exit_code == 2 and run.stderr.contains("the part 3:4 of --schedule")
+  })
+}

@@ -1,0 +1,12 @@
+test bar {
+  -0.01  => ""
+  0.0025 => "▏"
+  0.05   => "██▌"
+}
+
+expect bar(1.0) == "█".repeat(50)
+
+test "a row has the temperature, the mean, its error and a bar" {
+  reading = Reading { temperature: 12.5, clumping: List.filled_by(64, i => 0.2 * F64(i % 2)) }
+  expect row(reading) == "     12.5    0.1000  0.0126  █████"
+}
