@@ -1,7 +1,8 @@
 import cli
-import system
+import io
+import ./comparison { Comparison }
 import ./experiment { Experiment, Setup }
-import ./physics { Attraction, Edge }
+import ./physics { Attraction, Edge, Sample }
 import ./report
 import ./schedule { Schedule, Sweeps }
 
@@ -16,6 +17,8 @@ data Options {
   schedule: Text = "500:100:20",
   sweeps: Sweeps = 500,  // sweeps at each temperature
   seed: u64 = 1,         // chooses the random numbers
+  sample: Sample = 0,    // the sample to compare, from 0 to 63
+  compare: Bool,         // check that sample against the plain version, and time both
 }
 
 Options is cli.Cli {
@@ -49,11 +52,33 @@ fn show(lines: Str) {
 
 fn cool(options: Options, setup: Setup, stages: Schedule) {
   show(report.heading(setup))
-  var experiment = Experiment.new(setup)
+  var experiment = Experiment.new(setup), time = 0s
+  var comparison: Comparison? = if options.compare {
+    Comparison.new(experiment, options.sample)
+  } else {
+    none
+  }
+
   stages.each_stage(options.sweeps, stage => {
+    start = Clock.monotonic()
     experiment.run(stage)
+    time += Clock.monotonic() - start
+
     show(report.row(experiment.measure(stage.temperature)))
+    if edit comparison is some(plain) and not plain.follow(experiment, stage) {
+      panic("the sample differs from the plain version")
+    }
   })
+
+  if options.compare {
+    show("\nSample {options.sample} matched the plain version at every site, after every stage.")
+  }
+
+  // Times go to standard error, so that the same options always print the same output.
+  if experiment.sweeps_done > 0 and time > 0s {
+    io.print_error(report.speed(setup, experiment.sweeps_done, time))
+    if comparison is some(plain) { io.print_error(report.race(time, plain.plain_time)) }
+  }
 }
 
 fn main() -> u8 {

@@ -47,3 +47,11 @@ test "options that make no sense are refused" with scenarios {
     expect run.exit_code == 2 and run.stderr.contains("the part 3:4 of --schedule")
   })
 }
+
+test "--compare checks a sample against the plain version" with scenarios {
+  with_tool(() => {
+    run = run_command("--size 4 --schedule 400:0:200@2 --compare --sample 63")
+    expect run.exit_code == 0 and run.stdout.contains("Sample 63 matched the plain version")
+    expect run_command("--compare --sample 64") == refusal("--sample: has to be from 0 to 63")
+  })
+}

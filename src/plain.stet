@@ -1,5 +1,6 @@
 // The plain version: one sample, with a byte for each site, and one swap at a time. It's what the
 // fast version is checked and timed against, so it shares none of that one's layout or arithmetic.
+import splitmix
 import ./physics { Axis, Chances, Edge, even_chance }
 
 pub type Coordinate = Int where 0 <= it < 1024
@@ -7,6 +8,15 @@ pub data Site { x: Coordinate, y: Coordinate, z: Coordinate }
 
 // `is_b` has the site (x, y, z) at (z * edge + y) * edge + x.
 pub data Crystal { edge: Edge, is_b: List<Bool> } where is_b.size == edge * edge * edge
+
+// Offers a swap across every bond, in the order that suits this version's memory best.
+pub fn Crystal.sweep(edit self, chances: Chances, edit random_state: u64) {
+  each_site(@edge, site => {
+    @offer_swap(site, :x, chances, () => u32.wrap(splitmix.next(edit random_state)))
+    @offer_swap(site, :y, chances, () => u32.wrap(splitmix.next(edit random_state)))
+    @offer_swap(site, :z, chances, () => u32.wrap(splitmix.next(edit random_state)))
+  })
+}
 
 // Offers a swap between a site and the next one along the axis. `draw` gives the random number.
 pub inline fn Crystal.offer_swap(

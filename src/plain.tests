@@ -36,3 +36,9 @@ test "at zero temperature no swap raises the energy" (seed: u32) {
     }
   })
 }
+
+test "sweeping at zero temperature gathers atoms that were apart" {
+  var crystal = on_x_axis([0, 2]), random_state: u64 = 1
+  for _ in 0..200 { crystal.sweep(frozen, edit random_state) }
+  expect crystal.b_count() == 2 and crystal.unlike_bonds() == 10
+}

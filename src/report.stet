@@ -1,6 +1,6 @@
 // The words and numbers that are printed.
 import ./experiment { Reading, Setup }
-import ./physics { Thousandths }
+import ./physics { Thousandths, sample_count }
 
 const bar_width = 50
 
@@ -21,6 +21,19 @@ pub fn row(reading: Reading) -> Text {
     + reading.error().to_fixed(4).pad_start(8)
   "{numbers}  {bar(mean)}".trim_end()
 }
+
+pub fn speed(setup: Setup, sweeps: Int, time: Duration) -> Text {
+  billions = 3.0 * F64(setup.site_count() * sample_count) * F64(sweeps) / 1e9
+  rate = billions / time.float_seconds()
+  "Offered {billions.to_fixed(1)} billion swaps in {seconds(time)}, or {rate.to_fixed(2)} billion a second."
+}
+
+pub fn race(time: Duration, plain_time: Duration) -> Text {
+  ratio = F64(sample_count) * plain_time.float_seconds() / time.float_seconds()
+  "The plain version took {seconds(plain_time)} for one sample, so this was {ratio.to_fixed(0)} times as fast."
+}
+
+fn seconds(time: Duration) -> Text { "{time.float_seconds().to_fixed(2)} s" }
 
 pub fn short(number: Thousandths) -> Text { number.text().without_trailing_zeros() }
 

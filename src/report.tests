@@ -10,3 +10,8 @@ test "a row has the temperature, the mean, its error and a bar" {
   reading = Reading { temperature: 12.5, clumping: List.filled_by(64, i => 0.2 * F64(i % 2)) }
   expect row(reading) == "     12.5    0.1000  0.0126  █████"
 }
+
+test "the speeds are compared per sample" {
+  expect race(2s, 5s)
+    == "The plain version took 5.00 s for one sample, so this was 160 times as fast."
+}

@@ -7,3 +7,9 @@ options="--size 43 --fraction 0.3 --schedule 400:0:200 --sweeps 20"
 STET_CORES=1 "$PROGRAM" $options > one
 "$PROGRAM" $options > many
 diff one many
+
+# A sample matches the plain version, whether or not its lines fill whole vectors.
+for size in 3 8 17 32 43; do
+  "$PROGRAM" --size $size --schedule 500:0:250 --sweeps 20 --compare --sample $size > out
+  grep -q "Sample $size matched" out
+done
