@@ -89,8 +89,7 @@ pub simd fn decide(offers: Offers, chances: SlicedChances, first: Position, edit
       place += 2
     }
 
-    edit out = swaps[at..at + lanes]
-    for k in 0..lanes { out[k] = accepted[k] }
+    swaps[at..at + lanes].copy_from(accepted)
   }
 }
 
