@@ -1,10 +1,11 @@
 import cli
 import io
 import ./comparison { Comparison }
-import ./experiment { Experiment, Setup }
+import ./experiment { Experiment, Reading, Setup }
 import ./physics { Attraction, Edge, Sample }
 import ./report
 import ./schedule { Schedule, Sweeps }
+import ./separation
 
 type Fraction = F64 where 0.0 < it < 1.0, "has to be between 0 and 1"
 
@@ -52,7 +53,7 @@ fn show(lines: Str) {
 
 fn cool(options: Options, setup: Setup, stages: Schedule) {
   show(report.heading(setup))
-  var experiment = Experiment.new(setup), time = 0s
+  var experiment = Experiment.new(setup), readings = List<Reading>(), time = 0s
   var comparison: Comparison? = if options.compare {
     Comparison.new(experiment, options.sample)
   } else {
@@ -64,12 +65,15 @@ fn cool(options: Options, setup: Setup, stages: Schedule) {
     experiment.run(stage)
     time += Clock.monotonic() - start
 
-    show(report.row(experiment.measure(stage.temperature)))
+    reading = experiment.measure(stage.temperature)
+    show(report.row(reading))
+    readings.push(reading)
     if edit comparison is some(plain) and not plain.follow(experiment, stage) {
       panic("the sample differs from the plain version")
     }
   })
 
+  show("\n{report.conclusion(setup, separation.find(readings))}")
   if options.compare {
     show("\nSample {options.sample} matched the plain version at every site, after every stage.")
   }

@@ -44,3 +44,9 @@ pub fn Chances.new(attraction: Attraction, temperature: Kelvin) -> Chances {
 
   Chances { uphill }
 }
+
+// Returns the temperature in kelvins below which an even mix separates, in an endless crystal with
+// unlimited time. Other mixes have to be colder. It's the Ising model's known critical point.
+pub fn critical_temperature(attraction: Attraction) -> F64 {
+  2.255_762 * F64(attraction.units) / 1000.0 / boltzmann_mev_per_kelvin
+}

@@ -1,6 +1,7 @@
 // The words and numbers that are printed.
 import ./experiment { Reading, Setup }
 import ./physics { Thousandths, sample_count }
+import ./separation { Finding }
 
 const bar_width = 50
 
@@ -20,6 +21,17 @@ pub fn row(reading: Reading) -> Text {
     + mean.to_fixed(4).pad_start(10)
     + reading.error().to_fixed(4).pad_start(8)
   "{numbers}  {bar(mean)}".trim_end()
+}
+
+pub fn conclusion(setup: Setup, finding: Finding) -> Text {
+  found = match finding {
+    :between(warmer, colder) =>
+      "The ingredients separated fastest between {short(warmer)} K and {short(colder)} K."
+    :unclear => "This schedule shows no clear point of separation."
+  }
+
+  limit = physics.critical_temperature(setup.attraction).to_fixed(1)
+  "{found}\nAn even mix would start to separate at {limit} K, given endless room and time."
 }
 
 pub fn speed(setup: Setup, sweeps: Int, time: Duration) -> Text {

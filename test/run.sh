@@ -13,3 +13,9 @@ for size in 3 8 17 32 43; do
   "$PROGRAM" --size $size --schedule 500:0:250 --sweeps 20 --compare --sample $size > out
   grep -q "Sample $size matched" out
 done
+
+# An even mix separates a little below the critical point, since the crystal is small.
+"$PROGRAM" --size 16 --schedule 400:160:40 > out
+grep -q "separated fastest between 280 K and 240 K" out
+grep -q "start to separate at 314.1 K" out
+"$PROGRAM" --size 16 --attraction 0 --sweeps 5 | grep "no clear point of separation"
