@@ -70,16 +70,20 @@ pub fn Lattice.sweep(edit self, chances: Chances, choices: Choices, number: Int)
   @planes.rotate_left(@edge - slabs.seam_reach)
 }
 
-pub fn Lattice.site(self, x: Int, y: Int, z: Int) -> u64 {
+fn Lattice.site(self, x: Int, y: Int, z: Int) -> u64 {
   require 0 <= x < @edge, 0 <= y < @edge, 0 <= z < @edge
 
   @planes[(x - z).floor_mod(@edge)].line((y - z).floor_mod(@edge), 0)[z]
 }
 
+pub fn Lattice.holds_b(self, sample: Sample, x: Int, y: Int, z: Int) -> Bool {
+  (@site(x, y, z) >> sample) & 1 == 1
+}
+
 // Copies one sample out, for the plain version.
 pub fn Lattice.crystal(self, sample: Sample) -> plain.Crystal {
   var is_b = List<Bool>()
-  plain.each_site(@edge, at => is_b.push((@site(at.x, at.y, at.z) >> sample) & 1 == 1))
+  plain.each_site(@edge, at => is_b.push(@holds_b(sample, at.x, at.y, at.z)))
   plain.Crystal { edge: @edge, is_b }
 }
 

@@ -3,6 +3,7 @@ import io
 import ./comparison { Comparison }
 import ./experiment { Experiment, Reading, Setup }
 import ./physics { Attraction, Edge, Sample }
+import ./pictures { Snapshot }
 import ./report
 import ./schedule { Schedule, Sweeps }
 import ./separation
@@ -18,7 +19,7 @@ data Options {
   schedule: Text = "500:100:20",
   sweeps: Sweeps = 500,  // sweeps at each temperature
   seed: u64 = 1,         // chooses the random numbers
-  sample: Sample = 0,    // the sample to compare, from 0 to 63
+  sample: Sample = 0,    // the sample to draw, from 0 to 63
   compare: Bool,         // check that sample against the plain version, and time both
 }
 
@@ -53,7 +54,8 @@ fn show(lines: Str) {
 
 fn cool(options: Options, setup: Setup, stages: Schedule) {
   show(report.heading(setup))
-  var experiment = Experiment.new(setup), readings = List<Reading>(), time = 0s
+  var experiment = Experiment.new(setup), time = 0s
+  var readings = List<Reading>(), snapshots = List<Snapshot>()
   var comparison: Comparison? = if options.compare {
     Comparison.new(experiment, options.sample)
   } else {
@@ -68,11 +70,13 @@ fn cool(options: Options, setup: Setup, stages: Schedule) {
     reading = experiment.measure(stage.temperature)
     show(report.row(reading))
     readings.push(reading)
+    snapshots.push(Snapshot.new(experiment.lattice, options.sample, stage.temperature))
     if edit comparison is some(plain) and not plain.follow(experiment, stage) {
       panic("the sample differs from the plain version")
     }
   })
 
+  show("\n{pictures.gallery(snapshots, options.sample, setup.edge)}")
   show("\n{report.conclusion(setup, separation.find(readings))}")
   if options.compare {
     show("\nSample {options.sample} matched the plain version at every site, after every stage.")

@@ -1,0 +1,68 @@
+// Draws the slice of the crystal at z = 0, with x to the right and y downward.
+import ./lattice { Lattice }
+import ./physics { Kelvin, Sample }
+import ./report
+
+const terminal_width = 80
+const max_snapshots = 4
+const gutter = 3
+
+// Two of these fit across a terminal. A larger slice shows its corner.
+const max_snapshot_edge = 36
+
+// A slice drawn in text. A character is one site wide and two high, so that sites look square.
+pub data Snapshot { temperature: Kelvin, width: Int, lines: List<Text> }
+
+pub fn Snapshot.new(lattice: Lattice, sample: Sample, temperature: Kelvin) -> Snapshot {
+  width = min(lattice.edge, max_snapshot_edge)
+  var lines = List<Text>()
+  for y in 0..width by 2 {
+    var line = ""
+    for x in 0..width {
+      upper = lattice.holds_b(sample, x, y, 0)
+      lower = y + 1 < width and lattice.holds_b(sample, x, y + 1, 0)
+      line.add(blocks(upper, lower))
+    }
+
+    lines.push(line)
+  }
+
+  Snapshot { temperature, width, lines }
+}
+
+table blocks(upper: Bool, lower: Bool) -> Str {
+  true  | true  => "█"
+  true  | false => "▀"
+  false | true  => "▄"
+  false | false => " "
+}
+
+// Frames the first snapshot, the last, and some that are evenly spaced between them.
+pub fn gallery(snapshots: [Snapshot], sample: Sample, edge: Int) -> Text {
+  require snapshots.size > 0
+
+  width = snapshots[0].width
+  corner = if width < edge { " (a corner, {width} sites wide)" } else { "" }
+  var out = "Sample {sample} at z = 0{corner}, with B filled in:"
+
+  count = min(snapshots.size, max_snapshots)
+  frames =
+    List.filled_by(count, i => snapshots[i * (snapshots.size - 1) / max(count - 1, 1)].framed())
+  column = max(width + 2, "1000000.000 K".size)
+  for row in frames.chunks(if 4 * column + 3 * gutter <= terminal_width { 4 } else { 2 }) {
+    out.add("\n")
+    for i in 0..row[0].size {
+      out.add("\n{row.map(frame => frame[i].pad_end(column)).join(" ".repeat(gutter)).trim_end()}")
+    }
+  }
+
+  out
+}
+
+fn Snapshot.framed(self) -> List<Text> {
+  rule = "─".repeat(@width)
+  var lines: List<Text> = ["{report.short(@temperature)} K", "┌{rule}┐"]
+  for line in @lines { lines.push("│{line}│") }
+  lines.push("└{rule}┘")
+  lines
+}

@@ -1,0 +1,41 @@
+import ./plain { Site }
+
+test "a snapshot shows the sample's own sites" (seed: u64, sample: Sample) {
+  edge = each(5, 6)
+  lattice = Lattice.mixed(edge, 60, seed)
+  crystal = lattice.crystal(sample)
+  lines = Snapshot.new(lattice, sample, 0).lines
+  expect lines.size == 3
+  for y in 0..6 {
+    for x, block in lines[y / 2].char_list() {
+      is_filled = block == '█' or block == if y % 2 == 0 { '▀' } else { '▄' }
+      expect is_filled == (y < edge and crystal.holds_b(Site { x, y, z: 0 }))
+    }
+  }
+}
+
+test "the gallery spreads its choices over the schedule" {
+  snapshots = List.filled_by(10, i => Snapshot {
+    temperature: Kelvin.units(500 * (9 - i)),
+    width: 3,
+    lines: ["▄ █", "▀  "],
+  })
+
+  expect gallery(snapshots, 7, 3) == """
+    Sample 7 at z = 0, with B filled in:
+
+    4.5 K           3 K             1.5 K           0 K
+    ┌───┐           ┌───┐           ┌───┐           ┌───┐
+    │▄ █│           │▄ █│           │▄ █│           │▄ █│
+    │▀  │           │▀  │           │▀  │           │▀  │
+    └───┘           └───┘           └───┘           └───┘
+    """
+}
+
+test "the gallery fits a terminal, and says when it shows only a corner" {
+  edge = each(15, 16, 36, 37)
+  snapshot = Snapshot.new(Lattice.mixed(edge, 0, 1), 0, 300)
+  text = gallery(List.filled(each(1, 3, 5), snapshot), 0, edge)
+  expect text.lines().all(line => line.char_count() <= 80)
+  expect text.contains("a corner") == (edge == 37)
+}
