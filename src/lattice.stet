@@ -70,7 +70,7 @@ pub fn Lattice.sweep(edit self, chances: Chances, choices: Choices, number: Int)
   @planes.rotate_left(@edge - slabs.seam_reach)
 }
 
-fn Lattice.site(self, x: Int, y: Int, z: Int) -> u64 {
+pub fn Lattice.site(self, x: Int, y: Int, z: Int) -> u64 {
   require 0 <= x < @edge, 0 <= y < @edge, 0 <= z < @edge
 
   @planes[(x - z).floor_mod(@edge)].line((y - z).floor_mod(@edge), 0)[z]

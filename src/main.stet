@@ -2,6 +2,7 @@ import cli
 import io
 import ./comparison { Comparison }
 import ./experiment { Experiment, Reading, Setup }
+import ./folder { Folder }
 import ./physics { Attraction, Edge, Sample }
 import ./pictures { Snapshot }
 import ./report
@@ -18,13 +19,14 @@ data Options {
   // kelvins, as T or FROM:TO:STEP, with commas between them. @N after one sets its sweeps
   schedule: Text = "500:100:20",
   sweeps: Sweeps = 500,  // sweeps at each temperature
-  seed: u64 = 1,         // chooses the random numbers
-  sample: Sample = 0,    // the sample to draw, from 0 to 63
-  compare: Bool,         // check that sample against the plain version, and time both
+  seed: u64 = 1,  // chooses the random numbers
+  sample: Sample = 0,  // the sample to draw, from 0 to 63
+  compare: Bool,  // check that sample against the plain version, and time both
+  out: cli.File?,  // a folder for a CSV of the readings, and a PNG of all 64 slices at each stage
 }
 
 Options is cli.Cli {
-  attraction as "--attraction MEV", schedule as "--schedule LIST"
+  attraction as "--attraction MEV", schedule as "--schedule LIST", out as "--out DIR"
 }
 
 fn read_setup(options: Options) -> Setup {
@@ -53,6 +55,7 @@ fn show(lines: Str) {
 }
 
 fn cool(options: Options, setup: Setup, stages: Schedule) {
+  var saved: Folder? = if options.out is some(out) { Folder.create(out.path()) } else { none }
   show(report.heading(setup))
   var experiment = Experiment.new(setup), time = 0s
   var readings = List<Reading>(), snapshots = List<Snapshot>()
@@ -69,6 +72,7 @@ fn cool(options: Options, setup: Setup, stages: Schedule) {
 
     reading = experiment.measure(stage.temperature)
     show(report.row(reading))
+    if edit saved is some(out) { out.add(stage, reading, experiment.lattice) }
     readings.push(reading)
     snapshots.push(Snapshot.new(experiment.lattice, options.sample, stage.temperature))
     if edit comparison is some(plain) and not plain.follow(experiment, stage) {
@@ -93,6 +97,6 @@ fn main() -> u8 {
   options = cli.read<Options>("alloys") catch e { return cli.report(e) }
   setup = read_setup(options) catch e { return cli.report(e) }
   stages = read_schedule(options) catch e { return cli.report(e) }
-  cool(options, setup, stages)
+  cool(options, setup, stages) catch e { return io.report(1, "alloys: {e}") }
   0
 }

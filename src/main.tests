@@ -1,5 +1,5 @@
 // These tests run the real main on a simulated machine.
-import server/scenarios { CommandResult, run_command }
+import server/scenarios { CommandResult, read_file, read_file_bytes, run_command, write_file }
 
 fn with_tool(scene: fn()) { scenarios.run(main, autostart: false, scene) }
 
@@ -53,5 +53,28 @@ test "--compare checks a sample against the plain version" with scenarios {
     run = run_command("--size 4 --schedule 400:0:200@2 --compare --sample 63")
     expect run.exit_code == 0 and run.stdout.contains("Sample 63 matched the plain version")
     expect run_command("--compare --sample 64") == refusal("--sample: has to be from 0 to 63")
+  })
+}
+
+test "--out saves each stage's numbers and picture" with scenarios {
+  with_tool(() => {
+    run = run_command("--size 3 --fraction 0.07 --schedule 0.5@100,0@7 --out runs/a")
+    expect run.exit_code == 0
+    lines = (read_file("runs/a/clumping.csv") else "").lines()
+    expect lines.size == 3
+    expect lines[0].starts_with("stage,kelvin,sweeps,clumping,error,sample_0,sample_1,")
+    expect lines[2] == "2,0,7,0.13333333,0.00000000" + ",0.13333333".repeat(64)
+    for name in ["001-0.5K.png", "002-0K.png"] {
+      expect read_file_bytes("runs/a/{name}") is not none
+    }
+  })
+}
+
+test "--out never replaces an earlier run" with scenarios {
+  with_tool(() => {
+    write_file("earlier/clumping.csv", "hours of work\n")
+    run = run_command("--size 3 --schedule 0@1 --out earlier")
+    expect run.exit_code == 1 and run.stdout == "" and run.stderr.contains("exists")
+    expect read_file("earlier/clumping.csv") == "hours of work\n"
   })
 }

@@ -1,6 +1,7 @@
 // Draws the slice of the crystal at z = 0, with x to the right and y downward.
 import ./lattice { Lattice }
 import ./physics { Kelvin, Sample }
+import ./png { Color }
 import ./report
 
 const terminal_width = 80
@@ -65,4 +66,34 @@ fn Snapshot.framed(self) -> List<Text> {
   for line in @lines { lines.push("│{line}│") }
   lines.push("└{rule}┘")
   lines
+}
+
+// The colors of A, of B and of the gaps. The fourth isn't used.
+const palette: png.Palette = [[0xf4, 0xc9, 0x5d], [0x1d, 0x35, 0x57], [0xff, 0xff, 0xff], [0, 0, 0]]
+const gap_color: Color = 2
+const gap_pixels = 6
+const tiles_across = 8
+
+// A small slice is magnified to about this many pixels across.
+const tile_pixels = 128
+
+// Returns a PNG file with every sample's whole slice, in eight rows of eight.
+pub fn sheet(lattice: Lattice) -> List<u8> {
+  scale = max(tile_pixels / lattice.edge, 1)
+  pitch = lattice.edge * scale + gap_pixels
+  side = tiles_across * pitch + gap_pixels
+  png.encode(side, side, palette, top => {
+    if top % pitch < gap_pixels { return List.filled(side, gap_color) }
+
+    words =
+      List.filled_by(lattice.edge, x => lattice.site(x, (top % pitch - gap_pixels) / scale, 0))
+    var colors = List.filled(gap_pixels, gap_color)
+    for column in 0..tiles_across {
+      sample = top / pitch * tiles_across + column
+      for word in words { colors.grow_by(scale, Color((word >> sample) & 1)) }
+      colors.grow_by(gap_pixels, gap_color)
+    }
+
+    colors
+  })
 }

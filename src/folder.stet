@@ -1,0 +1,29 @@
+// Saves a run's results as it goes, so that a run that's stopped keeps the stages that it finished.
+import io
+import ./experiment { Reading }
+import ./lattice { Lattice }
+import ./physics { sample_count }
+import ./pictures
+import ./report
+import ./schedule { Stage }
+
+pub type Folder { path: Path, stages_saved: Int = 0 }
+
+// Fails if the folder has an earlier run's results, which may have taken hours.
+pub fn Folder.create(path: Path) -> Folder {
+  samples = List.filled_by(sample_count, sample => "sample_{sample}").join(",")
+  io.make_folders(path)
+  io.save_new("{path}/clumping.csv", "stage,kelvin,sweeps,clumping,error,{samples}\n")
+  Folder { path }
+}
+
+pub fn Folder.add(edit self, stage: Stage, reading: Reading, lattice: Lattice) {
+  number = @stages_saved + 1
+  kelvins = report.short(stage.temperature)
+  name = "{number.zero_pad(3)}-{kelvins}K.png"
+  io.save("{@path}/{name}", pictures.sheet(lattice))
+
+  values = ([reading.mean(), reading.error()] + reading.clumping).map(value => value.to_fixed(8))
+  io.append_lines("{@path}/clumping.csv", "{number},{kelvins},{stage.sweeps},{values.join(",")}\n")
+  @stages_saved = number
+}
