@@ -99,6 +99,8 @@ data Slope { downhill: u64, level: u64, steps: [u64; 5] }
 
 // Adds up the unlike bonds around a pair of sites. A swap turns n of them into 10 - n.
 inline fn slope_of(unlike: [u64; 10]) -> Slope {
+  claim every sample in 0..64 { describes(result, sample, unlike_count(unlike, sample)) } by bits
+
   (ones_a, twos_a) = add_bits(unlike[0], unlike[1], unlike[2])
   (ones_b, twos_b) = add_bits(unlike[3], unlike[4], unlike[5])
   (ones_c, twos_c) = add_bits(unlike[6], unlike[7], unlike[8])
@@ -119,6 +121,30 @@ inline fn slope_of(unlike: [u64; 10]) -> Slope {
       ~fours & ~ones & ~(twos ^ eights),  // 0 or 10
     ],
   }
+}
+
+spec fn unlike_count(unlike: [u64; 10], sample: Int) -> Int {
+  Int(has_bit(unlike[0], sample))
+    + Int(has_bit(unlike[1], sample))
+    + Int(has_bit(unlike[2], sample))
+    + Int(has_bit(unlike[3], sample))
+    + Int(has_bit(unlike[4], sample))
+    + Int(has_bit(unlike[5], sample))
+    + Int(has_bit(unlike[6], sample))
+    + Int(has_bit(unlike[7], sample))
+    + Int(has_bit(unlike[8], sample))
+    + Int(has_bit(unlike[9], sample))
+}
+
+// Whether the slope is right for a sample in which a swap would turn `before` unlike bonds into
+// 10 - before.
+spec fn describes(slope: Slope, sample: Int, before: Int) -> Bool {
+  added = (10 - before) - before
+  has_bit(slope.downhill, sample) == (added < 0)
+    and has_bit(slope.level, sample) == (added == 0)
+    and every i in 0..5 {
+      has_bit(slope.steps[i], sample) == (added.abs() == 2 * (i + 1))
+    }
 }
 
 // A full adder, which returns the sum and the carry.
