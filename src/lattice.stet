@@ -33,7 +33,7 @@ pub fn Lattice.mixed(edge: Edge, b_count: Int, seed: u64) -> Lattice {
   // Flipping the seed starts this far from the numbers that decide swaps.
   var dealer = Dealer {
     position: splitmix.mix(~seed),
-    sites_left: u64(edge * edge * edge),
+    sites_left: u32(edge * edge * edge),
     b_left: [u64(b_count); sample_count],
   }
 
@@ -129,8 +129,9 @@ simd fn count_differences(a: [u64], b: [u64], edit counts: Counts) {
   for i, word in a { tally(word ^ b[i], edit counts) }
 }
 
+// A count can't pass the number of bonds, and a guard on each sum would more than double the time.
 inline fn tally(word: u64, edit counts: Counts) {
-  for sample in 0..sample_count { counts[sample] += Int((word >> sample) & 1) }
+  for sample in 0..sample_count { counts[sample] = counts[sample] +% Int((word >> sample) & 1) }
 }
 
 type Sweep { edge: Edge, chances: SlicedChances, choices: Choices, number: Int }
@@ -192,22 +193,27 @@ inline fn Origin.at(self, x: Int, y: Int, z: Int) -> [u64] {
 
 // Deals B to each site with a chance of b_left / sites_left. That makes every arrangement equally
 // likely, and uses up the B exactly.
-type Dealer { position: u64, sites_left: u64, b_left: [u64; sample_count] }
+type Dealer { position: u64, sites_left: u32, b_left: [u64; sample_count] }
 
 simd fn Dealer.deal(edit self, edit sites: [u64]) {
+  var b_left = @b_left
   for edit site in sites {
+    position = @position
+    sites_left = u64(@sites_left)
     var word: u64 = 0
     for sample in 0..sample_count {
-      random = splitmix.mix(@position +% u64(sample) *% splitmix.increment) >> 32
-      is_b = u64((random * @sites_left) >> 32 < @b_left[sample])
-      @b_left[sample] -= is_b
-      word |= is_b << sample
+      random = splitmix.mix(position +% u64(sample) *% splitmix.increment) >> 32
+      is_b = (random * sites_left) >> 32 < b_left[sample]
+      b_left[sample] = if is_b { b_left[sample] - 1 } else { b_left[sample] }
+      word |= if is_b { u64(1) << sample } else { 0 }
     }
 
     site = word
-    @position = @position +% sample_count *% splitmix.increment
+    @position = position +% sample_count *% splitmix.increment
     @sites_left -= 1
   }
+
+  @b_left = b_left
 }
 
 fn Plane.new(edge: Edge) -> Plane {
