@@ -35,3 +35,16 @@ test "a stage that's cut in two doesn't repeat its random numbers" {
   expect reading_after(setup, [Stage { temperature: 400, sweeps: 2 }; 2])
     == reading_after(setup, [Stage { temperature: 400, sweeps: 4 }])
 }
+
+// If samples shared their luck, the means would scatter more widely than their errors say. With 60
+// seeds, the ratio has a standard deviation of 0.09.
+test "the error is the scatter that other seeds really give" {
+  readings = List.filled_by(60, seed => {
+    setup = Setup { edge: 4, b_count: 32, attraction: 12, seed: u64(seed) }
+    reading_after(setup, [Stage { temperature: 300, sweeps: 20 }])
+  })
+
+  mean = readings.sum(reading => reading.mean()) / 60.0
+  scatter = (readings.sum(reading => (reading.mean() - mean).powi(2)) / 59.0).sqrt()
+  expect 0.7 < scatter / (readings.sum(reading => reading.error()) / 60.0) < 1.3
+}
