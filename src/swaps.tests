@@ -1,4 +1,3 @@
-import arrays
 import random
 import ./plain
 
@@ -60,7 +59,12 @@ test "every neighborhood gets the plain rule's verdict" (uphill: [u32; 5], first
 // Random numbers almost never agree with a chance for 32 digits, so this sets the chance from one.
 test "a number that's next to its chance is compared to the last digit" (seed: u32) {
   var rng = random.new(seed)
-  sites = List.filled_by(lanes, _ => arrays.map([0; 12], _ => rng.next()))
+  sites = List.filled_by(lanes, _ => {
+    var words = [u64(0); 12]
+    for edit word in words { word = rng.next() }
+    words
+  })
+
   first = rng.next()
   for offset in -1..=1 {
     number = choices.number(choices.skip_offers(first, rng.below(lanes)), rng.below(64))
