@@ -81,7 +81,8 @@ fn cool(options: Options, setup: Setup, stages: Schedule) {
   })
 
   show("\n{pictures.gallery(snapshots, options.sample, setup.edge)}")
-  show("\n{report.conclusion(setup, separation.find(readings))}")
+  finding = separation.find(readings, physics.critical_temperature(setup.attraction))
+  show("\n{report.conclusion(setup, finding)}")
   if options.compare {
     show("\nSample {options.sample} matched the plain version at every site, after every stage.")
   }

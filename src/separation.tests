@@ -1,9 +1,11 @@
 // Each reading has a standard error of about 0.001.
 fn find_in(curve: [(Int, F64)]) -> Finding {
-  find(curve.map(((kelvins, mean)) => Reading {
+  readings = curve.map(((kelvins, mean)) => Reading {
     temperature: Kelvin.units(1000 * kelvins),
     clumping: List.filled_by(64, i => mean + if i % 2 == 0 { 0.008 } else { -0.008 }),
-  }))
+  })
+
+  find(readings, 314.1)
 }
 
 const s_curve: List<(Int, F64)> = [(400, 0.2), (350, 0.25), (300, 0.35), (250, 0.6), (200, 0.75)]
@@ -27,4 +29,8 @@ test "steps that are smaller than the noise still show the peak" {
 
 test "a repeated temperature and a later heating change nothing" {
   expect find_in([(400, 0.0)] + s_curve + [(201, 0.1), (200, 0.9)]) == :between(300, 250)
+}
+
+test "a jump that's too warm to be separation isn't reported" {
+  expect find_in([(900, 0.0), (850, 0.0), (800, 0.09), (750, 0.096)]) == :unclear
 }
