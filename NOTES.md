@@ -18,3 +18,23 @@ SPEC.md is a short brief. These are the choices that the owner is most likely to
 5. The temperature means what it says: left long enough, a sample follows Boltzmann's distribution.
 6. The same options give me the same results, on any number of cores.
 7. The numbers and pictures that I'm shown are those of the crystal that was simulated.
+
+## Other rules
+- The number of B is the fraction of the sites, rounded to the nearest atom. A fraction that leaves
+  none of one ingredient is refused.
+- A temperature is from 0 to 1,000,000 K. It and the attraction have at most three decimals.
+- A schedule may heat as well as cool. A ramp includes both of its ends, and its last step is cut
+  short if need be. A stage with no sweeps only measures.
+- At zero temperature, a swap that lowers the energy is always accepted, and one that leaves it level
+  is accepted half of the time. With no attraction, every swap is level.
+- Chances are rounded down to a multiple of 2^-32.
+- The point of separation is where clumping rose fastest per degree, before the schedule first heats.
+  It's only given if the rise was clearly slower both before and after, and if it reaches below an
+  even mix's critical temperature.
+- Pictures show the slice at z = 0. The terminal has up to four stages, evenly spaced from the first
+  to the last, and at most a corner of 36 by 36 sites. The PNGs have whole slices, with samples 0 to
+  7 in the top row.
+- `--out` saves each stage as it ends, and refuses a folder that already has a clumping.csv.
+- Times go to standard error, and cover only the sweeps. `--compare` times the plain version with
+  random numbers and an order of its own, since replaying a sample's would slow it unfairly.
+- The exit code is 2 for a bad option, and 1 if the results can't be saved.

@@ -1,4 +1,81 @@
 # Sixty-Four Alloys at Once
 
-Simulates 64 samples of a two-ingredient crystal, one in each bit of a word, and shows when the
-ingredients separate as they cool.
+Simulates 64 samples of a crystal of two ingredients, A and B, one in each bit of a word. It cools
+them, and shows when the ingredients clump apart.
+
+    stet build
+    tmp/main
+
+That cools an even mix from 500 K to 100 K in a few seconds. It prints a table like this one, which
+is cut short here, and then draws slices of one sample.
+
+       kelvin  clumping   error  0 = mixed                            separated = 1
+          320    0.2992  0.0008  ███████████████
+          300    0.3527  0.0008  █████████████████▋
+          280    0.4364  0.0011  █████████████████████▉
+          260    0.5411  0.0012  ███████████████████████████
+          240    0.6344  0.0011  ███████████████████████████████▊
+
+    The ingredients separated fastest between 280 K and 260 K.
+    An even mix would start to separate at 314.1 K, given endless room and time.
+
+Two more to try:
+
+    tmp/main --size 64 --fraction 0.3 --attraction 15 --schedule 400@200,350:200:50,0@50 --out tmp/film
+    tmp/main --sweeps 100 --compare --sample 17
+
+| Option | Default | Meaning |
+|-|-|-|
+| `--size` | 32 | Sites along each edge of the cube, from 3 to 1024. A site takes 8 bytes |
+| `--fraction` | 0.5 | The share of the sites that hold B |
+| `--attraction` | 12 | How far a pair of like neighbors' energy is below an unlike pair's, in meV |
+| `--schedule` | 500:100:20 | Kelvins, as `T` or `FROM:TO:STEP`, with commas between them. `@N` after one sets its sweeps |
+| `--sweeps` | 500 | Sweeps at each temperature. A sweep offers a swap across every bond |
+| `--seed` | 1 | Chooses the random numbers |
+| `--sample` | 0 | The sample to draw and to compare, from 0 to 63 |
+| `--compare` | | Checks that sample against the plain one-sample version after each stage, and times both |
+| `--out` | | A folder for clumping.csv, which has every sample's readings, and a PNG of all 64 slices at each stage (B is dark) |
+
+## Reading the results
+The crystal is simple cubic, and its faces wrap around. Neighbors swap by Kawasaki's rule, with a
+chance of 1 / (1 + exp(ΔE / kT)). Each sample has its own start and its own random numbers.
+
+*Clumping* is the share of a random mix's A–B bonds that have gone (the Warren–Cowley parameter).
+The table has its mean over the samples at the end of each stage, and that mean's standard error.
+
+A small crystal, or one that's cooled quickly, separates late, so the reported temperatures read
+low. Raise `--size` and `--sweeps` until they stop moving. The error doesn't include that lag, and
+a sweep isn't a unit of real time.
+
+## Speed
+These are for the default size and schedule, on a 2.1 GHz Xeon. The plain version has a byte for
+each site, uses one core, and offers 0.1 billion swaps a second.
+
+| | Swaps offered a second | Against the plain version |
+|-|-|-|
+| One core, AVX2 | 2.7 billion | 25 times |
+| One core, AVX-512 | 4.2 billion | 42 times |
+| Four cores, AVX-512 | 9.4 billion | 92 times |
+
+A size below 16 uses one core. At 1024, mixing takes about a minute and a half, and a sweep 15 s.
+src/swaps.stet has the adders, and src/lattice.stet the layout that lets them run in vectors.
+
+## What's proved, and what isn't
+Proved:
+- Given the ten bonds around a swap, the bitwise adders find the right change in energy, in every
+  sample. Finding those bonds, and using the answer, are only tested.
+- At zero temperature, with any attraction above zero, each chance of going uphill is exactly 0.
+- In the plain version, a swap never changes the number of each ingredient.
+
+Checked as the program runs: after each stage, every sample still has the number of each ingredient
+that was asked for. With `--compare`, the chosen sample equals the plain version at every site.
+
+Only tested:
+- Samples match the plain version. The verdict on a swap is compared for all 4,096 ways to fill the
+  sites around it, and whole runs are compared at sizes from 3 to 201.
+- At zero temperature, no swap that raises the energy is accepted.
+- The mean energy agrees with Boltzmann's distribution, worked out exactly for a small crystal, and
+  with the Ising model's high-temperature series.
+- The samples' random numbers are unrelated, and the errors match the scatter between seeds.
+- The results are the same on one core as on several.
+- The schedule, the pictures, the CSV and the point of separation.
