@@ -1,25 +1,12 @@
 // All 64 samples, with a word for each site.
-//
-// The sites are stored in lines that run along the cube's long diagonal. Bonds that are one step
-// apart along that diagonal never have ends that are neighbors, whichever way they point. So a
-// whole line of swaps can be decided at once, and each of its neighbors is another run of words.
-//
-// The site at `at` on line `line` of plane `plane` has x = plane + at, y = line + at and z = at,
-// modulo the edge. So a step in x leads to the next plane, a step in y to the next line, and a step
-// down in z to the next plane, the next line and the position before.
 import parallel
 import splitmix
 import ./choices { Choices }
-import ./physics { Axis, Chances, Edge, Sample, sample_count }
+import ./physics { Chances, Edge, Sample, sample_count }
 import ./plain
+import ./planes { Plane, wrap }
 import ./slabs
-import ./swaps { Offers, SlicedChances, lanes }
-
-// A line has copies of its other end on both sides, so that it can be read from a shifted start.
-const margin = 2
-
-// `words` has the lines one after another, each with its margins, and padded to whole vectors.
-type Plane { edge: Edge, words: List<u64> }
+import ./swaps { SlicedChances }
 
 pub type Lattice { pub readonly edge: Edge, planes: List<Plane> }
 
@@ -37,16 +24,9 @@ pub fn Lattice.mixed(edge: Edge, b_count: Int, seed: u64) -> Lattice {
     b_left: [u64(b_count); sample_count],
   }
 
-  var planes = List.filled_by(edge, _ => Plane.new(edge))
-  for edit plane in planes {
-    for line in 0..edge {
-      start = plane.start(line)
-      dealer.deal(edit plane.words[start..start + edge])
-      plane.refresh_margins(line)
-    }
-  }
-
-  Lattice { edge, planes }
+  var all = List.filled_by(edge, _ => Plane.new(edge))
+  for edit plane in all { plane.fill((_, edit sites) => dealer.deal(edit sites)) }
+  Lattice { edge, planes: all }
 }
 
 // Offers a swap across every bond of every sample. `number` counts the sweeps before this one.
@@ -140,55 +120,17 @@ type Sweep { edge: Edge, chances: SlicedChances, choices: Choices, number: Int }
 fn Sweep.visit(self, edit slab: [Plane], index: Int, plane: Int) {
   here = index.floor_mod(slab.size)
   next = wrap(here + 1, slab.size)
-  var accepted = List.filled(padded(@edge), u64(0))
-  for line in 0..@edge {
-    for axis in Axis.all {
-      first = @choices.for_line(@number, plane, line, axis)
-      swaps.decide(Origin { slab, index: here, line }.offers(axis), @chances, first, edit accepted)
-
-      // Two atoms that differ are swapped by flipping both.
-      flips = accepted[..@edge]
-      slab[here].flip(line, flips)
-      match axis {
-        :x => slab[next].flip(line, flips)
-        :y => slab[here].flip(line + 1, flips)
-        :z => slab[next].flip_one_back(line + 1, flips)
-      }
-    }
-  }
-}
-
-// A line of a slab.
-type Origin { slab: [Plane], index: Int, line: Int }
-
-// Finds the sites around a line of bonds. The second site of each is one step along x or y, or one
-// step down z.
-inline fn Origin.offers(self, axis: Axis) -> Offers {
-  match axis {
-    :x => Offers {
-      first: @at(0, 0, 0),
-      second: @at(1, 0, 0),
-      around_first: [@at(-1, 0, 0), @at(0, 1, 0), @at(0, -1, 0), @at(0, 0, 1), @at(0, 0, -1)],
-      around_second: [@at(2, 0, 0), @at(1, 1, 0), @at(1, -1, 0), @at(1, 0, 1), @at(1, 0, -1)],
-    }
-    :y => Offers {
-      first: @at(0, 0, 0),
-      second: @at(0, 1, 0),
-      around_first: [@at(0, -1, 0), @at(1, 0, 0), @at(-1, 0, 0), @at(0, 0, 1), @at(0, 0, -1)],
-      around_second: [@at(0, 2, 0), @at(1, 1, 0), @at(-1, 1, 0), @at(0, 1, 1), @at(0, 1, -1)],
-    }
-    :z => Offers {
-      first: @at(0, 0, 0),
-      second: @at(0, 0, -1),
-      around_first: [@at(0, 0, 1), @at(1, 0, 0), @at(-1, 0, 0), @at(0, 1, 0), @at(0, -1, 0)],
-      around_second: [@at(0, 0, -2), @at(1, 0, -1), @at(-1, 0, -1), @at(0, 1, -1), @at(0, -1, -1)],
-    }
-  }
-}
-
-// Returns the sites that are at this offset from each of the line's.
-inline fn Origin.at(self, x: Int, y: Int, z: Int) -> [u64] {
-  @slab[wrap(@index + x - z, @slab.size)].line(@line + y - z, z)
+  var own = slab[here].lend(), following = slab[next].lend()
+  planes.visit(
+    slab[wrap(here - 1, slab.size)],
+    edit own,
+    edit following,
+    slab[wrap(here + 2, slab.size)],
+    @chances,
+    @choices.for_line(@number, plane, 0, :x),
+  )
+  slab[here] = own
+  slab[next] = following
 }
 
 // Deals B to each site with a chance of b_left / sites_left. That makes every arrangement equally
@@ -214,56 +156,4 @@ simd fn Dealer.deal(edit self, edit sites: [u64]) {
   }
 
   @b_left = b_left
-}
-
-fn Plane.new(edge: Edge) -> Plane {
-  Plane { edge, words: List.filled(edge * stride(edge), u64(0)) }
-}
-
-// Returns a line's words and its padding, starting at position `shift`. The line's number wraps.
-inline fn Plane.line(self, line: Int, shift: Int) -> [u64] {
-  require -margin <= shift <= margin
-
-  start = @start(line) + shift
-  @words[start..start + padded(@edge)]
-}
-
-inline fn Plane.start(self, line: Int) -> Int { wrap(line, @edge) * stride(@edge) + margin }
-
-inline fn Plane.flip(edit self, line: Int, flips: [u64]) {
-  start = @start(line)
-  flip_all(edit @words[start..start + @edge], flips)
-  @refresh_margins(line)
-}
-
-// Applies `flips[i]` at position i - 1, so the first wraps around to the line's end.
-inline fn Plane.flip_one_back(edit self, line: Int, flips: [u64]) {
-  start = @start(line)
-  flip_all(edit @words[start..start + @edge - 1], flips[1..])
-  @words[start + @edge - 1] ^= flips[0]
-  @refresh_margins(line)
-}
-
-simd fn flip_all(edit words: [u64], flips: [u64]) {
-  require words.size == flips.size
-
-  for i in 0..words.size { words[i] ^= flips[i] }
-}
-
-inline fn Plane.refresh_margins(edit self, line: Int) {
-  start = @start(line)
-  for i in 0..margin {
-    @words[start + @edge + i] = @words[start + i]
-    @words[start - 1 - i] = @words[start + @edge - 1 - i]
-  }
-}
-
-inline fn padded(edge: Edge) -> Int { edge.round_up(lanes) }
-inline fn stride(edge: Edge) -> Int { padded(edge) + 2 * margin }
-
-// The same as `floor_mod`, without dividing, for a number that's at most one lap out.
-inline fn wrap(at: Int, size: Int) -> Int {
-  require -size <= at < 2 * size
-
-  if at < 0 { at + size } else if at >= size { at - size } else { at }
 }
