@@ -9,7 +9,8 @@
 // down in z to the next plane, the next line and the position before.
 import ./choices { Position }
 import ./physics { Axis, Edge }
-import ./swaps { Offers, SlicedChances, lanes }
+import ./rows { lanes }
+import ./swaps { Offers, SlicedChances }
 
 // A line has copies of its other end on both sides, so that it can be read from a shifted start.
 const margin = 2

@@ -2,9 +2,8 @@
 // has a B there.
 import ./choices { Position, places }
 import ./physics { Chances }
-
-// How many offers are decided side by side, in one vector.
-pub const lanes = 8
+import ./rows { lanes, lanes_where, load }
+import ./slopes
 
 // A line of offers. Offer i is to swap `first[i]` with `second[i]`, each of which has five other
 // neighbors.
@@ -35,43 +34,37 @@ pub simd fn decide(offers: Offers, chances: SlicedChances, first: Position, edit
   for at in 0..swaps.size by lanes {
     firsts = load(offers.first, at)
     seconds = load(offers.second, at)
-    var bonds = [[u64(0); lanes]; 10]
+    var a = [[u64(0); lanes]; 5], b = [[u64(0); lanes]; 5]
     for i in 0..5 {
-      around_first = load(offers.around_first[i], at)
-      around_second = load(offers.around_second[i], at)
-      for k in 0..lanes {
-        bonds[i][k] = firsts[k] ^ around_first[k]
-        bonds[5 + i][k] = seconds[k] ^ around_second[k]
-      }
+      a[i] = load(offers.around_first[i], at)
+      b[i] = load(offers.around_second[i], at)
     }
 
     var positions = [u64(0); lanes], steps = [[u64(0); lanes]; 5]
     var unsettled = [u64(0); lanes], accepted = [u64(0); lanes]
     for k in 0..lanes {
-      slope = slope_of([
-        bonds[0][k],
-        bonds[1][k],
-        bonds[2][k],
-        bonds[3][k],
-        bonds[4][k],
-        bonds[5][k],
-        bonds[6][k],
-        bonds[7][k],
-        bonds[8][k],
-        bonds[9][k],
-      ])
-      for i in 0..5 { steps[i][k] = slope.steps[i] }
+      slope = slopes.slope_of(
+        firsts[k],
+        [a[0][k], a[1][k], a[2][k], a[3][k], a[4][k]],
+        [b[0][k], b[1][k], b[2][k], b[3][k], b[4][k]],
+      )
+      level = ~(slope.odd | slope.two_or_more)
+      steps[0][k] = slope.odd & ~slope.two_or_more
+      steps[1][k] = ~slope.odd & slope.two_or_more & ~slope.four_or_more
+      steps[2][k] = slope.odd & slope.two_or_more & ~slope.four_or_more
+      steps[3][k] = ~slope.odd & slope.four_or_more
+      steps[4][k] = slope.odd & slope.four_or_more
       positions[k] = choices.skip_offers(first, at + k)
 
       // This is the verdict for a number that isn't below its chance. A level swap needs one digit.
       differ = firsts[k] ^ seconds[k]
-      accepted[k] = differ & (slope.downhill | (slope.level & ~choices.digits(positions[k], 0)))
-      unsettled[k] = differ & ~slope.level
+      accepted[k] = differ & (slope.downhill | (level & ~choices.digits(positions[k], 0)))
+      unsettled[k] = differ & ~level
     }
 
     // Asking whether any are left costs almost half as much as a digit, so they're taken in pairs.
     var place = 0
-    while place + 2 <= places and has_any(unsettled) {
+    while place + 2 <= places and lanes_where(k => unsettled[k] != 0) != 0 {
       for next in 0..2 {
         wanted = chances.digits[place + next]
         for k in 0..lanes {
@@ -91,74 +84,4 @@ pub simd fn decide(offers: Offers, chances: SlicedChances, first: Position, edit
 
     swaps[at..at + lanes].copy_from(accepted)
   }
-}
-
-// The samples in which a swap would lower the energy, would leave it level, or would change it by
-// each of 1 to 5 steps, whether up or down.
-data Slope { downhill: u64, level: u64, steps: [u64; 5] }
-
-// Adds up the unlike bonds around a pair of sites. A swap turns n of them into 10 - n.
-inline fn slope_of(unlike: [u64; 10]) -> Slope {
-  claim every sample in 0..64 { describes(result, sample, unlike_count(unlike, sample)) } by bits
-
-  (ones_a, twos_a) = add_bits(unlike[0], unlike[1], unlike[2])
-  (ones_b, twos_b) = add_bits(unlike[3], unlike[4], unlike[5])
-  (ones_c, twos_c) = add_bits(unlike[6], unlike[7], unlike[8])
-  (ones_d, twos_d) = add_bits(ones_a, ones_b, ones_c)
-  (ones, twos_e) = add_bits(ones_d, unlike[9], 0)
-  (twos_f, fours_a) = add_bits(twos_a, twos_b, twos_c)
-  (twos, fours_b) = add_bits(twos_d, twos_e, twos_f)
-  (fours, eights) = add_bits(fours_a, fours_b, 0)
-
-  Slope {
-    downhill: eights | (fours & twos),  // 6 to 10
-    level: fours & ~twos & ones,        // 5
-    steps: [
-      fours & ~ones,                      // 4 or 6
-      twos & ones,                        // 3 or 7
-      ~fours & ~ones & (twos ^ eights),   // 2 or 8
-      ~fours & ~twos & ones,              // 1 or 9
-      ~fours & ~ones & ~(twos ^ eights),  // 0 or 10
-    ],
-  }
-}
-
-spec fn unlike_count(unlike: [u64; 10], sample: Int) -> Int {
-  Int(has_bit(unlike[0], sample))
-    + Int(has_bit(unlike[1], sample))
-    + Int(has_bit(unlike[2], sample))
-    + Int(has_bit(unlike[3], sample))
-    + Int(has_bit(unlike[4], sample))
-    + Int(has_bit(unlike[5], sample))
-    + Int(has_bit(unlike[6], sample))
-    + Int(has_bit(unlike[7], sample))
-    + Int(has_bit(unlike[8], sample))
-    + Int(has_bit(unlike[9], sample))
-}
-
-// Whether the slope is right for a sample in which a swap would turn `before` unlike bonds into
-// 10 - before.
-spec fn describes(slope: Slope, sample: Int, before: Int) -> Bool {
-  added = (10 - before) - before
-  has_bit(slope.downhill, sample) == (added < 0)
-    and has_bit(slope.level, sample) == (added == 0)
-    and every i in 0..5 {
-      has_bit(slope.steps[i], sample) == (added.abs() == 2 * (i + 1))
-    }
-}
-
-// A full adder, which returns the sum and the carry.
-inline fn add_bits(a: u64, b: u64, c: u64) -> (u64, u64) { (a ^ b ^ c, (a & b) | (c & (a ^ b))) }
-
-inline fn load(words: [u64], at: Size) -> [u64; lanes] {
-  part = words[at..at + lanes]
-  var row = [u64(0); lanes]
-  for k in 0..lanes { row[k] = part[k] }
-  row
-}
-
-inline fn has_any(row: [u64; lanes]) -> Bool {
-  var all: u64 = 0
-  for k in 0..lanes { all |= row[k] }
-  all != 0
 }
