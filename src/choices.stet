@@ -4,6 +4,7 @@
 // version can still find the same numbers without knowing anything about the other samples.
 import splitmix
 import ./physics { Axis, Edge, Sample }
+import ./rows { Row, lanes, row }
 
 // A number's binary digits are read from the top, so the one at place 0 is worth 2^31.
 pub const places = 32
@@ -40,3 +41,43 @@ pub fn number(offer: Position, sample: Sample) -> u32 {
 
   total
 }
+
+const offer_steps = row(k => skip_offers(0, k))
+const place_steps = row(k => u64(k) *% splitmix.increment)
+
+// Returns the positions of a row of offers.
+pub inline fn row_from(first: Position) -> Row { row(k => first +% offer_steps[k]) }
+
+// Returns one offer's digits at `place`, at `place - 1`, and so on.
+pub inline fn digits_up_from(offer: Position, place: Int) -> Row {
+  last = offer +% u64.wrap(place) *% splitmix.increment
+  row(k => splitmix.mix(last -% place_steps[k]))
+}
+
+// The next three are the stages of `digits`, for a row of offers and its first `depth` places. A
+// product takes 15 cycles to arrive, so the caller has other work to do between them.
+pub inline fn start_digits<depth>(offers: Row) -> [Row; depth] {
+  var words = [[u64(0); lanes]; depth]
+  for back in 1..=depth {
+    for k in 0..lanes {
+      word = offers[k] +% u64(depth - back) *% splitmix.increment
+      words[depth - back][k] = (word ^ (word >> 30)) *% 0xbf58_476d_1ce4_e5b9
+    }
+  }
+
+  words
+}
+
+pub inline fn continue_digits<depth>(started: [Row; depth]) -> [Row; depth] {
+  var words = [[u64(0); lanes]; depth]
+  for back in 1..=depth {
+    for k in 0..lanes {
+      word = started[depth - back][k]
+      words[depth - back][k] = (word ^ (word >> 27)) *% 0x94d0_49bb_1331_11eb
+    }
+  }
+
+  words
+}
+
+pub inline fn finish_digit(word: u64) -> u64 { word ^ (word >> 31) }

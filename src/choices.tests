@@ -35,3 +35,13 @@ test "each sample's numbers are even, and unrelated to any other's" {
     }
   }
 }
+
+test "the digits are the same when they're made in rows" (first: Position) {
+  unfinished = continue_digits<8>(start_digits<8>(row_from(first)))
+  for k in 0..lanes {
+    expect digits_up_from(first, 15)[k] == digits(first, 15 - k)
+    for place in 0..8 {
+      expect finish_digit(unfinished[place][k]) == digits(skip_offers(first, k), place)
+    }
+  }
+}

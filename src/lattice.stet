@@ -69,7 +69,7 @@ pub fn Lattice.crystal(self, sample: Sample) -> plain.Crystal {
 
 pub fn Lattice.b_counts(self) -> Counts {
   @count_by_line((plane, line, edit counts) => {
-    count_bits(@planes[plane].line(line, 0)[..@edge], edit counts)
+    count_bits(@planes[plane].line(line, 0), edit counts)
   })
 }
 
@@ -78,9 +78,9 @@ pub fn Lattice.unlike_bonds(self) -> Counts {
   @count_by_line((plane, line, edit counts) => {
     here = @planes[plane]
     next = @planes[wrap(plane + 1, @edge)]
-    own = here.line(line, 0)[..@edge]
+    own = here.line(line, 0)
     for neighbors in [next.line(line, 0), here.line(line + 1, 0), next.line(line + 1, -1)] {
-      count_differences(own, neighbors[..@edge], edit counts)
+      count_differences(own, neighbors, edit counts)
     }
   })
 }

@@ -9,14 +9,51 @@
 // down in z to the next plane, the next line and the position before.
 import ./choices { Position }
 import ./physics { Axis, Edge }
-import ./rows { lanes }
-import ./swaps { Offers, SlicedChances }
+import ./rows { Row, lanes, load, row, store }
+import ./swaps { Batch, Offers, SlicedChances, batch_size }
 
-// A line has copies of its other end on both sides, so that it can be read from a shifted start.
-const margin = 2
-
-// `words` has the lines one after another, each with its margins, and padded to whole vectors.
+// `words` has the lines one after another, each starting on a whole vector. A line has copies of
+// its last two sites before it, and of its first after it, so it can be read from a shifted start.
 pub type Plane { edge: Edge, words: List<u64> }
+
+inline fn stride(edge: Edge) -> Int { (edge + 3).round_up(lanes) }
+
+// Where a line's first site is in `words`.
+type Start = Int where lanes <= it < 1 << 21
+
+// The vector at each end is for the first line's margin, and for reading past the last line.
+pub fn Plane.new(edge: Edge) -> Plane {
+  Plane { edge, words: List.filled(edge * stride(edge) + 2 * lanes, u64(0)) }
+}
+
+// Has `set` write each line's sites, in order.
+pub inline fn Plane.fill(edit self, set: fn(Int, edit [u64])) {
+  for line in 0..@edge {
+    start = @start(line)
+    set(line, edit @words[start..start + @edge])
+    refresh_margins(edit @words, start, @edge)
+  }
+}
+
+// Moves the plane out without copying it. What's left has no sites, until it's put back.
+pub fn Plane.lend(edit self) -> Plane { Plane { edge: @edge, words: replace(edit @words, []) } }
+
+// Returns a line's sites, starting at position `shift`. The line's number wraps.
+pub inline fn Plane.line(self, line: Int, shift: Int) -> [u64] {
+  require -2 <= shift <= 1
+
+  start = @start(line) + shift
+  @words[start..start + @edge]
+}
+
+inline fn Plane.start(self, line: Int) -> Start { line_start(line, @edge) }
+inline fn line_start(line: Int, edge: Edge) -> Start { wrap(line, edge) * stride(edge) + lanes }
+
+inline fn refresh_margins(edit words: [u64], start: Start, edge: Edge) {
+  words[start + edge] = words[start]
+  words[start - 1] = words[start + edge - 1]
+  words[start - 2] = words[start + edge - 2]
+}
 
 // Offers a swap across every bond that starts in `here`. `first` is the first offer's position.
 pub fn visit(
@@ -27,34 +64,129 @@ pub fn visit(
   chances: SlicedChances,
   first: Position,
 ) {
-  edge = here.edge
-  var accepted = List.filled(padded(edge), u64(0)), position = first
-  for line in 0..edge {
-    for axis in Axis.all {
-      swaps.decide(
-        Origin { before, here, next, after, line }.offers(axis),
-        chances,
-        position,
-        edit accepted,
-      )
-      position = choices.skip_offers(position, edge)
+  visit_words(
+    before.words,
+    edit here.words,
+    edit next.words,
+    after.words,
+    here.edge,
+    chances,
+    first,
+  )
+}
 
-      // Two atoms that differ are swapped by flipping both.
-      flips = accepted[..edge]
-      here.flip(line, flips)
-      match axis {
-        :x => next.flip(line, flips)
-        :y => here.flip(line + 1, flips)
-        :z => next.flip_one_back(line + 1, flips)
-      }
+simd fn visit_words(
+  before: [u64],
+  edit here: [u64],
+  edit next: [u64],
+  after: [u64],
+  edge: Edge,
+  chances: SlicedChances,
+  first: Position,
+) {
+  require before.size == here.size, next.size == here.size, after.size == here.size
+
+  var batch = Batch.new(), position = first
+  var previous = line_start(-1, edge), own = line_start(0, edge), following = line_start(1, edge)
+  for number in 0..edge {
+    last = line_start(number + 2, edge)
+
+    // This one test stands in for a guard on every load and store.
+    if max(max(previous, own), max(following, last)) + edge + lanes > here.size {
+      panic("a plane is too short")
     }
+
+    line = Line { before, after, starts: [previous, own, following, last], edge, chances }
+    line.offer(:x, edit here, edit next, edit batch, edit position)
+    line.offer(:y, edit here, edit next, edit batch, edit position)
+    line.offer(:z, edit here, edit next, edit batch, edit position)
+    (previous, own, following) = (own, following, last)
   }
 }
 
-// A line of `here`, and the planes that are within reach of its bonds.
-type Origin { before: read Plane, here: read Plane, next: read Plane, after: read Plane, line: Int }
+// What a line's offers only read. `starts` has the line before it, itself and the next two.
+type Line {
+  before: [u64],
+  after: [u64],
+  starts: [Start; 4],
+  edge: Edge,
+  chances: read SlicedChances,
+}
 
-// Finds the sites around a line of bonds. The second site of each is one step along x or y, or one
+// Offers a swap across each of the line's bonds along one axis.
+inline fn Line.offer(
+  self,
+  axis: Axis,
+  edit here: [u64],
+  edit next: [u64],
+  edit batch: Batch,
+  edit position: Position,
+) {
+  firsts = @starts[1]
+  seconds = match axis {
+    :x => @starts[1]
+    :y => @starts[2]
+    :z => @starts[2] - 1
+  }
+
+  for from in 0..@edge by batch_size {
+    count = min(@edge - from, batch_size)
+    var positions = choices.row_from(position), pending: u64 = 0
+    for i in 0..count by lanes {
+      at = from + i
+      if axis is :x { @after.prefetch(@starts[3] + at) }
+      offers = Origin {
+        before: @before,
+        here,
+        next,
+        after: @after,
+        starts: @starts,
+        along: at,
+      }.offers(axis)
+
+      (flips, unsettled) = batch.decide(offers, @chances, positions, i, count)
+      pending |= unsettled
+      for k in 0..lanes { positions[k] = choices.skip_offers(positions[k], lanes) }
+
+      // Two atoms that differ are swapped by flipping both.
+      store(edit here, firsts + at, row(k => offers.first[k] ^ flips[k]))
+      second = row(k => offers.second[k] ^ flips[k])
+      if axis is :y {
+        store(edit here, seconds + at, second)
+      } else {
+        store(edit next, seconds + at, second)
+      }
+    }
+
+    batch.settle(pending, @chances, position, (i, flips) => {
+      here[firsts + from + i] ^= flips
+      if axis is :y { here[seconds + from + i] ^= flips } else { next[seconds + from + i] ^= flips }
+    })
+
+    position = choices.skip_offers(position, count)
+  }
+
+  // The first swap along z changed a margin, which stands for the last site.
+  if axis is :z { next[seconds + @edge] = next[seconds] }
+  refresh_margins(edit here, firsts, @edge)
+  match axis {
+    :x => refresh_margins(edit next, @starts[1], @edge)
+    :y => refresh_margins(edit here, @starts[2], @edge)
+    :z => refresh_margins(edit next, @starts[2], @edge)
+  }
+}
+
+// A row of sites in `here`, and the planes and lines that are within reach of its bonds.
+type Origin {
+  before: [u64],
+  here: [u64],
+  next: [u64],
+  after: [u64],
+  starts: [Start; 4],
+  along: Int,
+}
+
+// Finds the sites around a row of bonds. The second site of each is one step along x or y, or one
 // step down z.
 inline fn Origin.offers(self, axis: Axis) -> Offers {
   match axis {
@@ -79,73 +211,16 @@ inline fn Origin.offers(self, axis: Axis) -> Offers {
   }
 }
 
-// Returns the sites that are at this offset from each of the line's.
-inline fn Origin.at(self, x: Int, y: Int, z: Int) -> [u64] {
-  line = @line + y - z
+// Returns the sites that are at this offset from each of the row's.
+inline fn Origin.at(self, x: Int, y: Int, z: Int) -> Row {
+  start = @starts[1 + y - z] + @along + z
   match x - z {
-    -1 => @before.line(line, z)
-    0 => @here.line(line, z)
-    1 => @next.line(line, z)
-    else => @after.line(line, z)
+    -1 => load(@before, start)
+    0 => load(@here, start)
+    1 => load(@next, start)
+    else => load(@after, start)
   }
 }
-
-pub fn Plane.new(edge: Edge) -> Plane {
-  Plane { edge, words: List.filled(edge * stride(edge), u64(0)) }
-}
-
-// Has `set` write each line's sites, in order.
-pub inline fn Plane.fill(edit self, set: fn(Int, edit [u64])) {
-  for line in 0..@edge {
-    start = @start(line)
-    set(line, edit @words[start..start + @edge])
-    @refresh_margins(line)
-  }
-}
-
-// Moves the plane out without copying it. What's left has no sites, until it's put back.
-pub fn Plane.lend(edit self) -> Plane { Plane { edge: @edge, words: replace(edit @words, []) } }
-
-// Returns a line's words and its padding, starting at position `shift`. The line's number wraps.
-pub inline fn Plane.line(self, line: Int, shift: Int) -> [u64] {
-  require -margin <= shift <= margin
-
-  start = @start(line) + shift
-  @words[start..start + padded(@edge)]
-}
-
-inline fn Plane.start(self, line: Int) -> Int { wrap(line, @edge) * stride(@edge) + margin }
-
-inline fn Plane.flip(edit self, line: Int, flips: [u64]) {
-  start = @start(line)
-  flip_all(edit @words[start..start + @edge], flips)
-  @refresh_margins(line)
-}
-
-// Applies `flips[i]` at position i - 1, so the first wraps around to the line's end.
-inline fn Plane.flip_one_back(edit self, line: Int, flips: [u64]) {
-  start = @start(line)
-  flip_all(edit @words[start..start + @edge - 1], flips[1..])
-  @words[start + @edge - 1] ^= flips[0]
-  @refresh_margins(line)
-}
-
-simd fn flip_all(edit words: [u64], flips: [u64]) {
-  require words.size == flips.size
-
-  for i in 0..words.size { words[i] ^= flips[i] }
-}
-
-inline fn Plane.refresh_margins(edit self, line: Int) {
-  start = @start(line)
-  for i in 0..margin {
-    @words[start + @edge + i] = @words[start + i]
-    @words[start - 1 - i] = @words[start + @edge - 1 - i]
-  }
-}
-
-inline fn padded(edge: Edge) -> Int { edge.round_up(lanes) }
-inline fn stride(edge: Edge) -> Int { padded(edge) + 2 * margin }
 
 // The same as `floor_mod`, without dividing, for a number that's at most one lap out.
 pub inline fn wrap(at: Int, size: Int) -> Int {

@@ -4,16 +4,24 @@ import ./plain
 // The twelve words of an offer are its two sites, five neighbors of the first and five of the
 // second.
 fn decide_all(sites: [[u64; 12]], chances: Chances, first: Position) -> List<u64> {
-  rows = List.filled_by(12, i => sites.map(words => words[i]))
-  offers = Offers {
-    first: rows[0],
-    second: rows[1],
-    around_first: [rows[2], rows[3], rows[4], rows[5], rows[6]],
-    around_second: [rows[7], rows[8], rows[9], rows[10], rows[11]],
+  sliced = SlicedChances.new(chances)
+  var batch = Batch.new(), swaps = List<u64>(), pending: u64 = 0
+  for at in 0..sites.size by lanes {
+    words = List.filled_by(12, i => row(k => sites[at + k][i]))
+    offers = Offers {
+      first: words[0],
+      second: words[1],
+      around_first: [words[2], words[3], words[4], words[5], words[6]],
+      around_second: [words[7], words[8], words[9], words[10], words[11]],
+    }
+
+    positions = choices.row_from(choices.skip_offers(first, at))
+    (accepted, unsettled) = batch.decide(offers, sliced, positions, at, sites.size)
+    swaps.extend(accepted)
+    pending |= unsettled
   }
 
-  var swaps = List.filled(sites.size, u64.max_value())
-  decide(offers, SlicedChances.new(chances), first, edit swaps)
+  batch.settle(pending, sliced, first, (i, flips) => { swaps[i] ^= flips })
   swaps
 }
 
@@ -80,4 +88,11 @@ test "at zero temperature no swap goes uphill, and every downhill one is taken" 
       if added != 0 { expect is_set(swapped, sample) == (added < 0) }
     }
   }
+}
+
+test "every set of sizes has a recipe" {
+  sizes = u64(each(0..32))
+  recipe = Recipe.new(sizes)
+  terms = terms_of(each_size)
+  expect (terms[recipe.one / lanes] ^ terms[recipe.other / lanes] ^ recipe.invert) & 31 == sizes
 }
