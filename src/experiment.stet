@@ -31,10 +31,8 @@ pub fn Experiment.new(setup: Setup) -> Experiment {
 pub fn Experiment.run(edit self, stage: Stage) {
   chances = Chances.new(@setup.attraction, stage.temperature)
   choices = Choices.new(@setup.seed, @setup.edge)
-  for _ in 0..stage.sweeps {
-    @lattice.sweep(chances, choices, @sweeps_done)
-    @sweeps_done += 1
-  }
+  @lattice.sweep(chances, choices, @sweeps_done, stage.sweeps)
+  @sweeps_done += stage.sweeps
 }
 
 pub fn Experiment.measure(self, temperature: Kelvin) -> Reading {

@@ -5,8 +5,7 @@ import ./choices { Choices }
 import ./physics { Chances, Edge, Sample, sample_count }
 import ./plain
 import ./planes { Plane, wrap }
-import ./slabs
-import ./swaps { SlicedChances }
+import ./sweeps
 
 pub type Lattice { pub readonly edge: Edge, planes: List<Plane> }
 
@@ -29,25 +28,9 @@ pub fn Lattice.mixed(edge: Edge, b_count: Int, seed: u64) -> Lattice {
   Lattice { edge, planes: all }
 }
 
-// Offers a swap across every bond of every sample. `number` counts the sweeps before this one.
-pub fn Lattice.sweep(edit self, chances: Chances, choices: Choices, number: Int) {
-  sweep = Sweep { edge: @edge, chances: SlicedChances.new(chances), choices, number }
-  bounds = slabs.bounds(@edge)
-  parallel.parts(edit @planes, bounds, (i, edit slab) => {
-    for plane in slabs.inside(bounds[i], bounds[i + 1]) {
-      sweep.visit(edit slab, plane - bounds[i], plane)
-    }
-  })
-
-  // Turning the list of planes brings each seam inside a slab. No words are moved.
-  @planes.rotate_left(slabs.seam_reach)
-  parallel.parts(edit @planes, bounds, (i, edit slab) => {
-    for plane in slabs.seam(bounds[i + 1]) {
-      sweep.visit(edit slab, plane - bounds[i] - slabs.seam_reach, plane % sweep.edge)
-    }
-  })
-
-  @planes.rotate_left(@edge - slabs.seam_reach)
+// Offers a swap across every bond of every sample, `count` times. `number` counts earlier sweeps.
+pub fn Lattice.sweep(edit self, chances: Chances, choices: Choices, number: Int, count: Int = 1) {
+  sweeps.run(edit @planes, chances, choices, number, count)
 }
 
 pub fn Lattice.site(self, x: Int, y: Int, z: Int) -> u64 {
@@ -112,25 +95,6 @@ simd fn count_differences(a: [u64], b: [u64], edit counts: Counts) {
 // A count can't pass the number of bonds, and a guard on each sum would more than double the time.
 inline fn tally(word: u64, edit counts: Counts) {
   for sample in 0..sample_count { counts[sample] = counts[sample] +% Int((word >> sample) & 1) }
-}
-
-type Sweep { edge: Edge, chances: SlicedChances, choices: Choices, number: Int }
-
-// Offers a swap across every bond that starts in one plane, which is at `index` in the slab.
-fn Sweep.visit(self, edit slab: [Plane], index: Int, plane: Int) {
-  here = index.floor_mod(slab.size)
-  next = wrap(here + 1, slab.size)
-  var own = slab[here].lend(), following = slab[next].lend()
-  planes.visit(
-    slab[wrap(here - 1, slab.size)],
-    edit own,
-    edit following,
-    slab[wrap(here + 2, slab.size)],
-    @chances,
-    @choices.for_line(@number, plane, 0, :x),
-  )
-  slab[here] = own
-  slab[next] = following
 }
 
 // Deals B to each site with a chance of b_left / sites_left. That makes every arrangement equally

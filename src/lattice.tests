@@ -69,6 +69,15 @@ test "a sample matches the plain version across several slabs" {
   expect_replay_matches(edge, edge * edge * edge / 2, Chances.new(12, 400), 7, [63])
 }
 
+test "sweeps that are made together match those made one at a time" {
+  edge = each(15, 17)
+  chances = Chances.new(12, 400)
+  var together = Lattice.mixed(edge, 1500, 7), singly = Lattice.mixed(edge, 1500, 7)
+  together.sweep(chances, Choices.new(7, edge), 5, count: 3)
+  for sweep in 5..8 { singly.sweep(chances, Choices.new(7, edge), sweep) }
+  expect together == singly
+}
+
 test "every sample keeps its number of each ingredient" (
   edge: SmallEdge,
   share: u8,

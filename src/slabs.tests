@@ -4,7 +4,7 @@ test "at every size, a sweep visits each plane once" {
   }
 }
 
-// The lattice wraps around within a slab, which is only right if that slab is the whole lattice.
+// Otherwise two seams would reach the same plane.
 test "where there are several slabs, each is thick enough for a seam" {
   for edge in 3..=1024 {
     starts = bounds(edge)

@@ -1,0 +1,98 @@
+// Sweeps a lattice's planes, on as many cores as it has slabs.
+import parallel
+import splitmix
+import ./choices { Choices }
+import ./physics { Chances, Edge }
+import ./planes { Plane, wrap }
+import ./slabs
+import ./swaps { SlicedChances }
+import ./waves { Task, Waves, reach_ahead, reach_back }
+
+// A longer stage is done in several rounds, so that a wave's position can't overflow.
+const max_round = 1 << 30
+
+// Makes `count` sweeps, of which the first is numbered `first`.
+pub fn run(edit lattice: List<Plane>, chances: Chances, choices: Choices, first: Int, count: Int) {
+  edge = Edge(lattice.size)
+  rule = Rule { chances: SlicedChances.new(chances), choices }
+  if slabs.count(edge) == 1 {
+    order = slabs.plane_order(edge)
+    for sweep in 0..count {
+      for plane in order { rule.visit(edit lattice, plane, first + sweep, plane) }
+    }
+
+    return
+  }
+
+  for done in 0..count by max_round {
+    finished = parallel.work_through(
+      Agenda {
+        lattice: replace(edit lattice, []),
+        waves: Waves.new(edge, min(count - done, max_round)),
+      },
+      at_once: slabs.count(edge),
+      next: (edit agenda) => agenda.next(),
+      run: (take job) => job.run(rule, edge, first + done),
+      finish: (edit agenda, take job) => agenda.finish(job),
+    )
+    lattice = take finished.lattice
+  }
+}
+
+type Rule { chances: SlicedChances, choices: Choices }
+
+// Visits `plane`, which is at `index` in `held`. That wraps around if it's the whole lattice.
+fn Rule.visit(self, edit held: [Plane], index: Int, sweep: Int, plane: Int) {
+  following = wrap(index + 1, held.size)
+  var here = held[index].lend(), next = held[following].lend()
+  planes.visit(
+    held[wrap(index - 1, held.size)],
+    edit here,
+    edit next,
+    held[wrap(index + 2, held.size)],
+    @chances,
+    @choices.for_line(sweep, plane, 0, :x),
+  )
+  held[index] = here
+  held[following] = next
+}
+
+type Agenda { lattice: List<Plane>, waves: Waves }
+
+// A job owns the planes that it reaches, until it's finished. A pause only stirs `scrap`.
+type Job { task: Task, held: List<Plane> = [], scrap: u64 = 1 }
+
+fn Agenda.next(edit self) -> Job? {
+  task = try @waves.next()
+  var job = Job { task }
+  if task is :visit(visits) {
+    edge = @lattice.size
+    for plane in visits.start - reach_back..visits.end + reach_ahead {
+      job.held.push(@lattice[plane % edge].lend())
+    }
+  }
+
+  job
+}
+
+// About two microseconds.
+const pause_steps = 300
+
+fn Job.run(take self, rule: Rule, edge: Edge, first_sweep: Int) -> Job {
+  match @task {
+    :visit(visits) => for plane in visits.start..visits.end {
+      index = plane - visits.start + reach_back
+      rule.visit(edit @held, index, first_sweep + visits.sweep(edge, plane), plane % edge)
+    }
+    :pause => for _ in 0..pause_steps { @scrap = splitmix.mix(@scrap) }
+  }
+
+  self
+}
+
+fn Agenda.finish(edit self, take job: Job) {
+  @waves.finish(job.task)
+  :visit(visits) = job.task else return
+  edge = @lattice.size
+  for i, plane in take job.held { @lattice[(visits.start - reach_back + i) % edge] = plane }
+}
