@@ -1,7 +1,7 @@
 // All 64 samples, with a word for each site.
 import parallel
-import splitmix
 import ./choices { Choices }
+import ./mixing
 import ./physics { Chances, Edge, Sample, sample_count }
 import ./plain
 import ./planes { Plane, wrap }
@@ -14,18 +14,7 @@ pub type Counts = [Int; sample_count]
 
 // Gives each sample exactly `b_count` atoms of B, in a random arrangement of its own.
 pub fn Lattice.mixed(edge: Edge, b_count: Int, seed: u64) -> Lattice {
-  require 0 <= b_count <= edge * edge * edge
-
-  // Flipping the seed starts this far from the numbers that decide swaps.
-  var dealer = Dealer {
-    position: splitmix.mix(~seed),
-    sites_left: u32(edge * edge * edge),
-    b_left: [u64(b_count); sample_count],
-  }
-
-  var all = List.filled_by(edge, _ => Plane.new(edge))
-  for edit plane in all { plane.fill((_, edit sites) => dealer.deal(edit sites)) }
-  Lattice { edge, planes: all }
+  Lattice { edge, planes: mixing.mixed_planes(edge, b_count, seed) }
 }
 
 // Offers a swap across every bond of every sample, `count` times. `number` counts earlier sweeps.
@@ -95,29 +84,4 @@ simd fn count_differences(a: [u64], b: [u64], edit counts: Counts) {
 // A count can't pass the number of bonds, and a guard on each sum would more than double the time.
 inline fn tally(word: u64, edit counts: Counts) {
   for sample in 0..sample_count { counts[sample] = counts[sample] +% Int((word >> sample) & 1) }
-}
-
-// Deals B to each site with a chance of b_left / sites_left. That makes every arrangement equally
-// likely, and uses up the B exactly.
-type Dealer { position: u64, sites_left: u32, b_left: [u64; sample_count] }
-
-simd fn Dealer.deal(edit self, edit sites: [u64]) {
-  var b_left = @b_left
-  for edit site in sites {
-    position = @position
-    sites_left = u64(@sites_left)
-    var word: u64 = 0
-    for sample in 0..sample_count {
-      random = splitmix.mix(position +% u64(sample) *% splitmix.increment) >> 32
-      is_b = (random * sites_left) >> 32 < b_left[sample]
-      b_left[sample] = if is_b { b_left[sample] - 1 } else { b_left[sample] }
-      word |= if is_b { u64(1) << sample } else { 0 }
-    }
-
-    site = word
-    @position = position +% sample_count *% splitmix.increment
-    @sites_left -= 1
-  }
-
-  @b_left = b_left
 }

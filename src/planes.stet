@@ -26,11 +26,11 @@ pub fn Plane.new(edge: Edge) -> Plane {
   Plane { edge, words: List.filled(edge * stride(edge) + 2 * lanes, u64(0)) }
 }
 
-// Has `set` write each line's sites, in order.
-pub inline fn Plane.fill(edit self, set: fn(Int, edit [u64])) {
+// Has `change` edit each line's sites, in order.
+pub inline fn Plane.edit_lines(edit self, change: fn(edit [u64])) {
   for line in 0..@edge {
     start = @start(line)
-    set(line, edit @words[start..start + @edge])
+    change(edit @words[start..start + @edge])
     refresh_margins(edit @words, start, @edge)
   }
 }
