@@ -5,12 +5,11 @@ import ./mixing
 import ./physics { Chances, Edge, Sample, sample_count }
 import ./plain
 import ./planes { Plane, wrap }
+import ./rows { add_bits, lanes }
 import ./sweeps
+import ./tally { Counts, Tally }
 
 pub type Lattice { pub readonly edge: Edge, planes: List<Plane> }
-
-// A number for each sample.
-pub type Counts = [Int; sample_count]
 
 // Gives each sample exactly `b_count` atoms of B, in a random arrangement of its own.
 pub fn Lattice.mixed(edge: Edge, b_count: Int, seed: u64) -> Lattice {
@@ -25,7 +24,7 @@ pub fn Lattice.sweep(edit self, chances: Chances, choices: Choices, number: Int,
 pub fn Lattice.site(self, x: Int, y: Int, z: Int) -> u64 {
   require 0 <= x < @edge, 0 <= y < @edge, 0 <= z < @edge
 
-  @planes[(x - z).floor_mod(@edge)].line((y - z).floor_mod(@edge), 0)[z]
+  @planes[(x - z).floor_mod(@edge)].line((y - z).floor_mod(@edge))[z]
 }
 
 pub fn Lattice.holds_b(self, sample: Sample, x: Int, y: Int, z: Int) -> Bool {
@@ -39,49 +38,53 @@ pub fn Lattice.crystal(self, sample: Sample) -> plain.Crystal {
   plain.Crystal { edge: @edge, is_b }
 }
 
-pub fn Lattice.b_counts(self) -> Counts {
-  @count_by_line((plane, line, edit counts) => {
-    count_bits(@planes[plane].line(line, 0), edit counts)
-  })
-}
+pub fn Lattice.b_counts(self) -> Counts { @sum_planes(plane => count_b(@planes[plane], @edge)) }
 
 // Each sample's energy, in units of the attraction.
 pub fn Lattice.unlike_bonds(self) -> Counts {
-  @count_by_line((plane, line, edit counts) => {
-    here = @planes[plane]
-    next = @planes[wrap(plane + 1, @edge)]
-    own = here.line(line, 0)
-    for neighbors in [next.line(line, 0), here.line(line + 1, 0), next.line(line + 1, -1)] {
-      count_differences(own, neighbors, edit counts)
-    }
-  })
+  @sum_planes(plane => count_unlike(@planes[plane], @planes[wrap(plane + 1, @edge)], @edge))
 }
 
-fn Lattice.count_by_line(self, count: pure fn(Int, Int, edit Counts)) -> Counts {
+fn Lattice.sum_planes(self, count: pure fn(Int) -> Counts) -> Counts {
   parallel.fold(
     @edge,
     @edge,
     [0; sample_count],
-    (edit counts, plane) => {
-      for line in 0..@edge { count(plane, line, edit counts) }
-    },
-    (edit counts, take part) => {
-      for sample in 0..sample_count { counts[sample] += part[sample] }
-    },
+    (edit counts, plane) => add_counts(edit counts, count(plane)),
+    (edit counts, take part) => add_counts(edit counts, part),
   )
 }
 
-simd fn count_bits(words: [u64], edit counts: Counts) {
-  for word in words { tally(word, edit counts) }
+fn add_counts(edit counts: Counts, more: Counts) {
+  for sample in 0..sample_count { counts[sample] += more[sample] }
 }
 
-simd fn count_differences(a: [u64], b: [u64], edit counts: Counts) {
-  require a.size == b.size
+simd fn count_b(plane: Plane, edge: Edge) -> Counts {
+  var tally = Tally.new()
+  for line in 0..edge {
+    tally.add_line(edge, at => (plane.row(line, at), [0; lanes]))
+  }
 
-  for i, word in a { tally(word ^ b[i], edit counts) }
+  tally.counts()
 }
 
-// A count can't pass the number of bonds, and a guard on each sum would more than double the time.
-inline fn tally(word: u64, edit counts: Counts) {
-  for sample in 0..sample_count { counts[sample] = counts[sample] +% Int((word >> sample) & 1) }
+// Counts the three bonds that start at each site of `here`.
+simd fn count_unlike(here: Plane, next: Plane, edge: Edge) -> Counts {
+  var tally = Tally.new()
+  for line in 0..edge {
+    tally.add_line(edge, at => {
+      own = here.row(line, at)
+      x = next.row(line, at)
+      y = here.row(line + 1, at)
+      z = next.row(line + 1, at - 1)
+      var ones = [u64(0); lanes], twos = [u64(0); lanes]
+      for k in 0..lanes {
+        (ones[k], twos[k]) = add_bits(own[k] ^ x[k], own[k] ^ y[k], own[k] ^ z[k])
+      }
+
+      (ones, twos)
+    })
+  }
+
+  tally.counts()
 }

@@ -22,7 +22,7 @@ test "the mix is the plain version's" (edge: SmallEdge, share: u8, seed: u64) {
   b_count = edge * edge * edge * Int(share) / 255
   var sites = List<u64>()
   for plane in mixed_planes(edge, b_count, seed) {
-    for line in 0..edge { sites.extend(plane.line(line, 0)) }
+    for line in 0..edge { sites.extend(plane.line(line)) }
   }
 
   expect sites == plain_sites(edge, b_count, seed)

@@ -38,12 +38,16 @@ pub inline fn Plane.edit_lines(edit self, change: fn(edit [u64])) {
 // Moves the plane out without copying it. What's left has no sites, until it's put back.
 pub fn Plane.lend(edit self) -> Plane { Plane { edge: @edge, words: replace(edit @words, []) } }
 
-// Returns a line's sites, starting at position `shift`. The line's number wraps.
-pub inline fn Plane.line(self, line: Int, shift: Int) -> [u64] {
-  require -2 <= shift <= 1
-
-  start = @start(line) + shift
+pub inline fn Plane.line(self, line: Int) -> [u64] {
+  start = @start(line)
   @words[start..start + @edge]
+}
+
+// Returns the sites from `at` on, and padding after the line's end. The line's number wraps.
+pub inline fn Plane.row(self, line: Int, at: Int) -> Row {
+  require -2 <= at < @edge
+
+  load(@words, @start(line) + at)
 }
 
 inline fn Plane.start(self, line: Int) -> Start { line_start(line, @edge) }
