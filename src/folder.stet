@@ -21,7 +21,7 @@ pub fn Folder.add(edit self, stage: Stage, reading: Reading, lattice: Lattice) {
   number = @stages_saved + 1
   kelvins = report.short(stage.temperature)
   name = "{number.zero_pad(3)}-{kelvins}K.png"
-  io.save("{@path}/{name}", pictures.sheet(lattice))
+  io.save_with("{@path}/{name}", add => pictures.write_sheet(lattice, add))
 
   values = ([reading.mean(), reading.error()] + reading.clumping).map(value => value.to_fixed(8))
   io.append_lines("{@path}/clumping.csv", "{number},{kelvins},{stage.sweeps},{values.join(",")}\n")

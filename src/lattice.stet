@@ -24,7 +24,7 @@ pub fn Lattice.sweep(edit self, chances: Chances, choices: Choices, number: Int,
 pub fn Lattice.site(self, x: Int, y: Int, z: Int) -> u64 {
   require 0 <= x < @edge, 0 <= y < @edge, 0 <= z < @edge
 
-  @planes[(x - z).floor_mod(@edge)].line((y - z).floor_mod(@edge))[z]
+  @planes[wrap(x - z, @edge)].line(wrap(y - z, @edge))[z]
 }
 
 pub fn Lattice.holds_b(self, sample: Sample, x: Int, y: Int, z: Int) -> Bool {

@@ -77,23 +77,37 @@ const tiles_across = 8
 // A small slice is magnified to about this many pixels across.
 const tile_pixels = 128
 
-// Returns a PNG file with every sample's whole slice, in eight rows of eight.
-pub fn sheet(lattice: Lattice) -> List<u8> {
+// Passes `add` a PNG file with every sample's whole slice, in eight rows of eight.
+pub fn write_sheet<E>(lattice: Lattice, add: fn([u8]) fails E) {
   scale = max(tile_pixels / lattice.edge, 1)
-  pitch = lattice.edge * scale + gap_pixels
+  width = lattice.edge * scale
+  pitch = width + gap_pixels
   side = tiles_across * pitch + gap_pixels
-  png.encode(side, side, palette, top => {
-    if top % pitch < gap_pixels { return List.filled(side, gap_color) }
 
-    words =
-      List.filled_by(lattice.edge, x => lattice.site(x, (top % pitch - gap_pixels) / scale, 0))
-    var colors = List.filled(gap_pixels, gap_color)
-    for column in 0..tiles_across {
-      sample = top / pitch * tiles_across + column
-      for word in words { colors.grow_by(scale, Color((word >> sample) & 1)) }
-      colors.grow_by(gap_pixels, gap_color)
+  // The slice's sites are far apart in memory, so they're only gathered once.
+  var slice = List<u64>()
+  slice.reserve(lattice.edge * width)
+  for y in 0..lattice.edge {
+    for x in 0..lattice.edge {
+      site = lattice.site(x, y, 0)
+      for _ in 0..scale { slice.push(site) }
     }
+  }
 
-    colors
-  })
+  png.write(side, side, palette, (top, edit colors) => {
+    colors.fill(gap_color)
+    if top % pitch < gap_pixels { return }
+
+    words = slice.chunk((top % pitch - gap_pixels) / scale, width)
+    for column in 0..tiles_across {
+      left = gap_pixels + column * pitch
+      paint_sample(words, top / pitch * tiles_across + column, edit colors[left..left + width])
+    }
+  }, add)
+}
+
+simd fn paint_sample(words: [u64], sample: Sample, edit colors: [Color]) {
+  require colors.size == words.size
+
+  for x in 0..words.size { colors[x] = Color((words[x] >> sample) & 1) }
 }
