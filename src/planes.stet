@@ -8,13 +8,16 @@
 // modulo the edge. So a step in x leads to the next plane, a step in y to the next line, and a step
 // down in z to the next plane, the next line and the position before.
 import ./choices { Position }
-import ./physics { Axis, Edge }
+import ./physics { Axis, Edge, sample_count }
 import ./rows { Row, lanes, load, row, store }
-import ./swaps { Batch, Offers, SlicedChances, batch_size }
+import ./swaps { Batch, Offers, SlicedChances, batch_size, max_depth }
 
 // `words` has the lines one after another, each starting on a whole vector. A line has copies of
 // its last two sites before it, and of its first after it, so it can be read from a shifted start.
-pub type Plane { edge: Edge, words: List<u64> }
+//
+// `numbers_per_row` is about how many numbers a row compared with a chance in the last
+// visit. It only affects the speed.
+pub type Plane { edge: Edge, words: List<u64>, numbers_per_row: Int = lanes * sample_count }
 
 inline fn stride(edge: Edge) -> Int { (edge + 3).round_up(lanes) }
 
@@ -36,7 +39,9 @@ pub inline fn Plane.edit_lines(edit self, change: fn(edit [u64])) {
 }
 
 // Moves the plane out without copying it. What's left has no sites, until it's put back.
-pub fn Plane.lend(edit self) -> Plane { Plane { edge: @edge, words: replace(edit @words, []) } }
+pub fn Plane.lend(edit self) -> Plane {
+  Plane { edge: @edge, words: replace(edit @words, []), numbers_per_row: @numbers_per_row }
+}
 
 pub inline fn Plane.line(self, line: Int) -> [u64] {
   start = @start(line)
@@ -68,18 +73,27 @@ pub fn visit(
   chances: SlicedChances,
   first: Position,
 ) {
-  visit_words(
-    before.words,
-    edit here.words,
-    edit next.words,
-    after.words,
-    here.edge,
-    chances,
-    first,
-  )
+  edge = here.edge
+  numbers = here.numbers_per_row
+  edit own = here.words
+  edit other = next.words
+
+  // A straggler costs about three digits, so a digit pays if it settles a third of one per row.
+  // There are few to settle if one ingredient is scarce, or the two have separated.
+  here.numbers_per_row = if chances.are_all_zero {
+    _ = visit_words<1>(before.words, edit own, edit other, after.words, edge, chances, first)
+    numbers
+  } else if numbers < 16 {
+    visit_words<4>(before.words, edit own, edit other, after.words, edge, chances, first)
+  } else if numbers < 85 {
+    visit_words<7>(before.words, edit own, edit other, after.words, edge, chances, first)
+  } else {
+    visit_words<max_depth>(before.words, edit own, edit other, after.words, edge, chances, first)
+  }
 }
 
-simd fn visit_words(
+// Gives each row `depth` digits, and returns an estimate of `numbers_per_row`.
+simd fn visit_words<depth>(
   before: [u64],
   edit here: [u64],
   edit next: [u64],
@@ -87,7 +101,7 @@ simd fn visit_words(
   edge: Edge,
   chances: SlicedChances,
   first: Position,
-) {
+) -> Int {
   require before.size == here.size, next.size == here.size, after.size == here.size
 
   var batch = Batch.new(), position = first
@@ -101,11 +115,13 @@ simd fn visit_words(
     }
 
     line = Line { before, after, starts: [previous, own, following, last], edge, chances }
-    line.offer(:x, edit here, edit next, edit batch, edit position)
-    line.offer(:y, edit here, edit next, edit batch, edit position)
-    line.offer(:z, edit here, edit next, edit batch, edit position)
+    line.offer<depth>(:x, edit here, edit next, edit batch, edit position)
+    line.offer<depth>(:y, edit here, edit next, edit batch, edit position)
+    line.offer<depth>(:z, edit here, edit next, edit batch, edit position)
     (previous, own, following) = (own, following, last)
   }
+
+  (batch.stragglers << depth) / (3 * edge * edge.ceil_div(lanes))
 }
 
 // What a line's offers only read. `starts` has the line before it, itself and the next two.
@@ -118,7 +134,7 @@ type Line {
 }
 
 // Offers a swap across each of the line's bonds along one axis.
-inline fn Line.offer(
+inline fn Line.offer<depth>(
   self,
   axis: Axis,
   edit here: [u64],
@@ -148,7 +164,7 @@ inline fn Line.offer(
         along: at,
       }.offers(axis)
 
-      (flips, unsettled) = batch.decide(offers, @chances, positions, i, count)
+      (flips, unsettled) = batch.decide<depth>(offers, @chances, positions, i, count)
       pending |= unsettled
       for k in 0..lanes { positions[k] = choices.skip_offers(positions[k], lanes) }
 
@@ -162,7 +178,7 @@ inline fn Line.offer(
       }
     }
 
-    batch.settle(pending, @chances, position, (i, flips) => {
+    batch.settle<depth>(pending, @chances, position, (i, flips) => {
       here[firsts + from + i] ^= flips
       if axis is :y { here[seconds + from + i] ^= flips } else { next[seconds + from + i] ^= flips }
     })

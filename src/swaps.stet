@@ -11,7 +11,7 @@ import ./physics { Chances, even_chance }
 import ./rows { Row, lanes, lanes_where, load, row, store }
 import ./slopes { Slope }
 
-const depth = 8
+pub const max_depth = 8
 
 // A row of offers. Offer k is to swap `first[k]` with `second[k]`, each of which has five other
 // neighbors.
@@ -56,11 +56,16 @@ fn Recipe.new(sizes: u64) -> Recipe {
 }
 
 // The chances, with a recipe for each of their leading digits.
-pub type SlicedChances { recipes: [Recipe; depth], by_steps: [u32; 6], reaches_even: Bool }
+pub type SlicedChances {
+  recipes: [Recipe; max_depth],
+  by_steps: [u32; 6],
+  reaches_even: Bool,
+  pub readonly are_all_zero: Bool,
+}
 
 pub fn SlicedChances.new(chances: Chances) -> SlicedChances {
-  var recipes = [Recipe {}; depth], by_steps = [even_chance; 6]
-  for place in 0..depth {
+  var recipes = [Recipe {}; max_depth], by_steps = [even_chance; 6]
+  for place in 0..max_depth {
     var sizes: u64 = 0
     for i, chance in chances.uphill { sizes |= u64((chance >> (places - 1 - place)) & 1) << i }
     recipes[place] = Recipe.new(sizes)
@@ -71,6 +76,7 @@ pub fn SlicedChances.new(chances: Chances) -> SlicedChances {
     recipes,
     by_steps,
     reaches_even: chances.uphill.any(chance => chance >= even_chance),
+    are_all_zero: chances.uphill == [0; 5],
   }
 }
 
@@ -85,6 +91,7 @@ pub type Batch {
   two_or_more: [u64; batch_size] = [0; batch_size],
   four_or_more: [u64; batch_size] = [0; batch_size],
   unsettled: [u64; batch_size] = [0; batch_size],
+  pub readonly stragglers: Int = 0,  // how many numbers `settle` has had to finish
 }
 
 pub inline fn Batch.new() -> Batch { Batch {} }
@@ -95,7 +102,7 @@ const lane_masks =
 
 // Decides the row that starts at `at`, in a batch of `count` offers. Returns the samples in which
 // each offer is accepted and moves an atom, and a bit for each offer that needs `settle`.
-pub inline fn Batch.decide(
+pub inline fn Batch.decide<depth>(
   edit self,
   offers: Offers,
   chances: SlicedChances,
@@ -174,13 +181,16 @@ inline fn Race.add(edit self, unfinished: Row, chance: Row) {
 
 // `decide` took each unsettled number not to be below its chance. This calls `correct` with an
 // offer's index and any sample in which that was wrong. `first` is the position of offer 0.
-pub inline fn Batch.settle(
-  self,
+pub inline fn Batch.settle<depth>(
+  edit self,
   pending: u64,
   chances: SlicedChances,
   first: Position,
   correct: fn(OfferIndex, u64),
 ) {
+  // No number is below zero.
+  if chances.are_all_zero { return }
+
   var offers = pending
   while offers != 0 {
     i = offers.trailing_zeros()
@@ -202,6 +212,7 @@ pub inline fn Batch.settle(
       }
 
       samples &= samples - 1
+      @stragglers += 1
     }
   }
 }

@@ -4,6 +4,14 @@ import ./plain
 // The twelve words of an offer are its two sites, five neighbors of the first and five of the
 // second.
 fn decide_all(sites: [[u64; 12]], chances: Chances, first: Position) -> List<u64> {
+  swaps = decide_at<max_depth>(sites, chances, first)
+  expect decide_at<1>(sites, chances, first) == swaps
+  expect decide_at<4>(sites, chances, first) == swaps
+  expect decide_at<7>(sites, chances, first) == swaps
+  swaps
+}
+
+fn decide_at<depth>(sites: [[u64; 12]], chances: Chances, first: Position) -> List<u64> {
   sliced = SlicedChances.new(chances)
   var batch = Batch.new(), swaps = List<u64>(), pending: u64 = 0
   for at in 0..sites.size by lanes {
@@ -16,12 +24,12 @@ fn decide_all(sites: [[u64; 12]], chances: Chances, first: Position) -> List<u64
     }
 
     positions = choices.row_from(choices.skip_offers(first, at))
-    (accepted, unsettled) = batch.decide(offers, sliced, positions, at, sites.size)
+    (accepted, unsettled) = batch.decide<depth>(offers, sliced, positions, at, sites.size)
     swaps.extend(accepted)
     pending |= unsettled
   }
 
-  batch.settle(pending, sliced, first, (i, flips) => { swaps[i] ^= flips })
+  batch.settle<depth>(pending, sliced, first, (i, flips) => { swaps[i] ^= flips })
   swaps
 }
 
