@@ -11,7 +11,7 @@ pub data Slope { downhill: u64, odd: u64, two_or_more: u64, four_or_more: u64 }
 // It counts the bonds that would be like if the first site held A. With B there, the same ones are
 // unlike, so the first site is only needed to tell up from down.
 pub inline fn slope_of(first: u64, around_first: [u64; 5], around_second: [u64; 5]) -> Slope {
-  tested claim every sample in 0..64 {
+  claim every sample in 0..64 {
     describes(
       result,
       sample,
