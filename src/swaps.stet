@@ -5,7 +5,6 @@
 // Making digits is most of the program's work, and each settles half of the numbers that are left.
 // So a row of offers gets `depth` digits, with no branches, and the few numbers that are still
 // unsettled are then finished one at a time.
-import hint
 import ./choices { Position, places }
 import ./physics { Chances, even_chance }
 import ./rows { Row, lanes, lanes_where, load, row, store }
@@ -125,7 +124,6 @@ pub inline fn Batch.decide<depth>(
   // A number whose top digit is 1 is above any chance that's less than even.
   var above = row(k => choices.finish_digit(digits[0][k]))
   if chances.reaches_even {
-    hint.cold_path()
     race.add(digits[0], @chance_digits(chances.recipes[0]))
     for k in 0..lanes { above[k] &= level[k] }
   }
@@ -207,7 +205,6 @@ pub inline fn Batch.settle<depth>(
       drawn = lanes_where(k => digits[k] & bit != 0)
       correct(i, bit & (0 -% u64(drawn < wanted)))
       if drawn == wanted {
-        hint.cold_path()
         if choices.number(offer, bit.trailing_zeros()) < chance { correct(i, bit) }
       }
 
