@@ -6,7 +6,7 @@ them, and shows when the ingredients clump apart.
     stet build
     tmp/main
 
-That cools an even mix from 500 K to 100 K in a few seconds. It prints a table like this one, which
+That cools an even mix from 500 K to 100 K in about two seconds. It prints a table like this one, which
 is cut short here, and then draws slices of one sample.
 
        kelvin  clumping   error  0 = mixed                            separated = 1
@@ -53,17 +53,29 @@ each site, uses one core, and offers 0.1 billion swaps a second.
 
 | | Swaps offered a second | Against the plain version |
 |-|-|-|
-| One core, AVX2 | 2.7 billion | 25 times |
-| One core, AVX-512 | 4.2 billion | 42 times |
-| Four cores, AVX-512 | 9.4 billion | 92 times |
+| One core, AVX2 | 4 billion | 42 times |
+| One core, AVX-512 | 9 billion | 90 times |
+| Four cores, AVX-512 | 35 billion | 320 times |
 
-A size below 16 uses one core. At 1024, mixing takes about a minute and a half, and a sweep 15 s.
-src/swaps.stet has the adders, and src/lattice.stet the layout that lets them run in vectors.
+It uses up to one core for every 8 of the size. At 1024, mixing takes about 15 s, and a sweep 5 s.
+
+slow/study.sh times a study of one film in three runs, with their results saved. These are on four
+cores of a shared machine, where times vary by about a fifth.
+
+| Size | Sweeps | Time | Memory |
+|-|-|-|-|
+| 32 | 26,000 | 4.4 s | 3.3 MiB |
+| 64 | 4,400 | 5.3 s | 5.7 MiB |
+| 250 | 50 | 3.8 s | 127 MiB, of which the sites are 119 |
+
+Most of the time goes on making random digits. src/slopes.stet has the adders, src/swaps.stet turns
+their answers into verdicts, src/planes.stet has the layout that lets both run in vectors, and
+src/waves.stet shares the work among cores.
 
 ## What's proved, and what isn't
 Proved:
-- Given the ten bonds around a swap, the bitwise adders find the right change in energy, in every
-  sample. Finding those bonds, and using the answer, are only tested.
+- Given the ten neighbors of two unlike atoms, the bitwise adders find the right change in energy
+  for swapping them, in every sample. Finding those neighbors, and using the answer, are only tested.
 - At zero temperature, with any attraction above zero, each chance of going uphill is exactly 0.
 - In the plain version, a swap never changes the number of each ingredient.
 
@@ -77,5 +89,7 @@ Only tested:
 - The mean energy agrees with Boltzmann's distribution, worked out exactly for a small crystal, and
   with the Ising model's high-temperature series.
 - The samples' random numbers are unrelated, and the errors match the scatter between seeds.
-- The results are the same on one core as on several.
+- The results are the same on one core as on several, whatever pace each core keeps.
+- A seed still gives the same table, CSV and pictures as in the first version (test/answers.sh).
+- The starting mix, and the counts of atoms and bonds, match plain versions of them.
 - The schedule, the pictures, the CSV and the point of separation.

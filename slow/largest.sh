@@ -1,5 +1,5 @@
 #!/bin/sh
-# Runs $PROGRAM on the largest lattice. It takes over 8 GiB of memory and about two minutes.
+# Runs $PROGRAM on the largest lattice. It takes over 8 GiB of memory and about half a minute.
 set -eu
 
 folder=$(mktemp -d)
