@@ -4,7 +4,7 @@
 // version can still find the same numbers without knowing anything about the other samples.
 import splitmix
 import ./physics { Axis, Edge, Sample }
-import ./rows { Row, lanes, row }
+import ./rows { Row, lanes, row, word_where }
 
 // A number's binary digits are read from the top, so the one at place 0 is worth 2^31.
 pub const places = 32
@@ -32,10 +32,35 @@ pub inline fn digits(offer: Position, place: Int) -> u64 {
   splitmix.mix(offer +% u64.wrap(place) *% splitmix.increment)
 }
 
+// What `digits` gives. No proof depends on how the words are scrambled.
+pub spec fn word_at(offer: Position, place: Int) -> u64 {
+  opaque
+  splitmix.mix(offer +% u64.wrap(place) *% splitmix.increment)
+}
+
+pub spec fn digit(number: u32, place: Int) -> Bool { has_bit(number, places - 1 - place) }
+
+// The number that a sample draws for an offer.
+pub spec fn drawn(offer: Position, sample: Int) -> u32 {
+  opaque
+
+  claim every place in 0..places {
+    digit(result, place) == has_bit(word_at(offer, place), sample)
+  }
+
+  u32.wrap(word_where(places, bit => has_bit(word_at(offer, places - 1 - bit), sample)))
+}
+
 // Returns one sample's whole number.
 pub fn number(offer: Position, sample: Sample) -> u32 {
+  claim result == drawn(offer, sample)
+
   var total: u32 = 0
   for place in 0..places {
+    invariant every earlier in 0..place {
+      has_bit(total, place - 1 - earlier) == has_bit(word_at(offer, earlier), sample)
+    }
+
     total = (total << 1) | u32((digits(offer, place) >> sample) & 1)
   }
 
@@ -46,10 +71,17 @@ const offer_steps = row(k => skip_offers(0, k))
 const place_steps = row(k => u64(k) *% splitmix.increment)
 
 // Returns the positions of a row of offers.
-pub inline fn row_from(first: Position) -> Row { row(k => first +% offer_steps[k]) }
+pub inline fn row_from(first: Position) -> Row {
+  claim every k in 0..lanes { result[k] == skip_offers(first, k) }
+
+  row(k => first +% offer_steps[k])
+}
 
 // Returns one offer's digits at `place`, at `place - 1`, and so on.
 pub inline fn digits_up_from(offer: Position, place: Int) -> Row {
+  proved require lanes <= place < places
+  claim every k in 0..lanes { result[k] == word_at(offer, place - k) }
+
   last = offer +% u64.wrap(place) *% splitmix.increment
   row(k => splitmix.mix(last -% place_steps[k]))
 }
@@ -57,6 +89,12 @@ pub inline fn digits_up_from(offer: Position, place: Int) -> Row {
 // The next three are the stages of `digits`, for a row of offers and its first `depth` places. A
 // product takes 15 cycles to arrive, so the caller has other work to do between them.
 pub inline fn start_digits<depth>(offers: Row) -> [Row; depth] {
+  claim every place in 0..depth {
+    every k in 0..lanes {
+      finish_digit(continued(result[place][k])) == word_at(offers[k], place)
+    }
+  }
+
   var words = [[u64(0); lanes]; depth]
   for back in 1..=depth {
     for k in 0..lanes {
@@ -69,15 +107,18 @@ pub inline fn start_digits<depth>(offers: Row) -> [Row; depth] {
 }
 
 pub inline fn continue_digits<depth>(started: [Row; depth]) -> [Row; depth] {
+  claim every place in 0..depth {
+    every k in 0..lanes { result[place][k] == continued(started[place][k]) }
+  }
+
   var words = [[u64(0); lanes]; depth]
   for back in 1..=depth {
-    for k in 0..lanes {
-      word = started[depth - back][k]
-      words[depth - back][k] = (word ^ (word >> 27)) *% 0x94d0_49bb_1331_11eb
-    }
+    for k in 0..lanes { words[depth - back][k] = continued(started[depth - back][k]) }
   }
 
   words
 }
+
+inline fn continued(word: u64) -> u64 { (word ^ (word >> 27)) *% 0x94d0_49bb_1331_11eb }
 
 pub inline fn finish_digit(word: u64) -> u64 { word ^ (word >> 31) }

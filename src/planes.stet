@@ -178,10 +178,15 @@ inline fn Line.offer<depth>(
       }
     }
 
-    batch.settle<depth>(pending, @chances, position, (i, flips) => {
+    // No number is below zero.
+    if @chances.are_all_zero { pending = 0 }
+    while pending != 0 {
+      i = pending.trailing_zeros()
+      pending &= pending - 1
+      flips = batch.settle<depth>(i, @chances, choices.skip_offers(position, i))
       here[firsts + from + i] ^= flips
       if axis is :y { here[seconds + from + i] ^= flips } else { next[seconds + from + i] ^= flips }
-    })
+    }
 
     position = choices.skip_offers(position, count)
   }

@@ -10,6 +10,8 @@ pub inline fn row(word: fn(Int) -> u64) -> Row {
 }
 
 pub inline fn load(words: [u64], at: Int) -> Row {
+  claim every k in 0..lanes { 0 <= at + k < words.size and result[k] == words[at + k] }
+
   part = words[at..at + lanes]
   row(k => part[k])
 }
@@ -20,6 +22,8 @@ pub inline fn store(edit words: [u64], at: Int, value: Row) {
 
 // Returns a mask with a bit for each lane that passes the test.
 pub inline fn lanes_where(test: fn(Int) -> Bool) -> u64 {
+  claim every k in 0..64 { has_bit(result, k) == (k < lanes and test(k)) }
+
   var mask: u64 = 0
   for k in 0..lanes {
     mask |= if test(k) { u64(1) << k } else { 0 }
@@ -32,3 +36,17 @@ pub inline fn lanes_where(test: fn(Int) -> Bool) -> u64 {
 pub inline fn add_bits(a: u64, b: u64, c: u64) -> (u64, u64) { (a ^ b ^ c, majority(a, b, c)) }
 
 pub inline fn majority(a: u64, b: u64, c: u64) -> u64 { (a & b) | (c & (a | b)) }
+
+// The word whose lowest `count` bits are set if they pass the test.
+pub spec fn word_where(count: Int, test: fn(Int) -> Bool) -> u64 {
+  require 0 <= count <= 64
+  claim every bit in 0..64 { has_bit(result, bit) == (bit < count and test(bit)) }
+
+  if count == 0 { return 0 }
+  word_where(count - 1, test) | (if test(count - 1) { u64(1) <<% (count - 1) } else { 0 })
+}
+
+pub proof fn same_bits(a: u64, b: u64) {
+  require every bit in 0..64 { has_bit(a, bit) == has_bit(b, bit) }
+  claim a == b
+}

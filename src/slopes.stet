@@ -12,11 +12,7 @@ pub data Slope { downhill: u64, odd: u64, two_or_more: u64, four_or_more: u64 }
 // unlike, so the first site is only needed to tell up from down.
 pub inline fn slope_of(first: u64, around_first: [u64; 5], around_second: [u64; 5]) -> Slope {
   claim every sample in 0..64 {
-    describes(
-      result,
-      sample,
-      unlike_count(first, around_first, sample) + unlike_count(~first, around_second, sample),
-    )
+    describes(result, sample, steps_up(first, around_first, around_second, sample))
   } by bits
 
   (partial_a, twos_a) = add_bits(around_first[0], around_first[1], around_first[2])
@@ -41,6 +37,19 @@ pub inline fn slope_of(first: u64, around_first: [u64; 5], around_second: [u64; 
   }
 }
 
+// A swap would turn the ten bonds' unlike ones into like ones, and the rest into unlike ones. A
+// step is two more unlike bonds.
+pub spec fn steps_up(
+  first: u64,
+  around_first: [u64; 5],
+  around_second: [u64; 5],
+  sample: Int,
+) -> Int {
+  claim -5 <= result <= 5
+
+  5 - unlike_count(first, around_first, sample) - unlike_count(~first, around_second, sample)
+}
+
 spec fn unlike_count(site: u64, around: [u64; 5], sample: Int) -> Int {
   Int(has_bit(around[0], sample) != has_bit(site, sample))
     + Int(has_bit(around[1], sample) != has_bit(site, sample))
@@ -49,12 +58,9 @@ spec fn unlike_count(site: u64, around: [u64; 5], sample: Int) -> Int {
     + Int(has_bit(around[4], sample) != has_bit(site, sample))
 }
 
-// Whether the slope is right for a sample in which a swap would turn `before` unlike bonds into
-// 10 - before. A step is two bonds.
-spec fn describes(slope: Slope, sample: Int, before: Int) -> Bool {
-  added = (10 - before) - before
-  has_bit(slope.downhill, sample) == (added < 0)
-    and has_bit(slope.odd, sample) == (added.abs() is 2 | 6 | 10)
-    and has_bit(slope.two_or_more, sample) == (added.abs() >= 4)
-    and has_bit(slope.four_or_more, sample) == (added.abs() >= 8)
+pub spec fn describes(slope: Slope, sample: Int, steps: Int) -> Bool {
+  has_bit(slope.downhill, sample) == (steps < 0)
+    and has_bit(slope.odd, sample) == (steps.abs() is 1 | 3 | 5)
+    and has_bit(slope.two_or_more, sample) == (steps.abs() >= 2)
+    and has_bit(slope.four_or_more, sample) == (steps.abs() >= 4)
 }

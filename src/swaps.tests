@@ -29,7 +29,12 @@ fn decide_at<depth>(sites: [[u64; 12]], chances: Chances, first: Position) -> Li
     pending |= unsettled
   }
 
-  batch.settle<depth>(pending, sliced, first, (i, flips) => { swaps[i] ^= flips })
+  for i in 0..sites.size {
+    if is_set(pending, i) {
+      swaps[i] ^= batch.settle<depth>(i, sliced, choices.skip_offers(first, i))
+    }
+  }
+
   swaps
 }
 
