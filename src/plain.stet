@@ -1,10 +1,15 @@
 // The plain version: one sample, with a byte for each site, and one swap at a time. It's what the
 // fast version is checked and timed against, so it shares none of that one's layout or arithmetic.
 import splitmix
+import ./cube { Point }
+import ./model
 import ./physics { Axis, Chances, Edge, even_chance }
 
 pub type Coordinate = Int where 0 <= it < 1024
 pub data Site { x: Coordinate, y: Coordinate, z: Coordinate }
+
+pub spec fn Site.point(self) -> Point { Point { x: @x, y: @y, z: @z } }
+pub spec fn Site.is_within(self, edge: Int) -> Bool { @x < edge and @y < edge and @z < edge }
 
 // `is_b` has the site (x, y, z) at (z * edge + y) * edge + x.
 pub data Crystal { edge: Edge, is_b: List<Bool> } where is_b.size == edge * edge * edge
@@ -26,19 +31,55 @@ pub inline fn Crystal.offer_swap(
   chances: Chances,
   draw: fn() -> u32,
 ) {
+  proved require site.is_within(@edge)
+  claim @is_b.count(atom => atom) == (old @is_b).count(atom => atom)
+  claim model.keeps_the_rules(old self, self, chances), @edge == old @edge
+
+  if @holds_b(site) != @holds_b(@next_along(site, axis)) {
+    @judge_swap(site, axis, chances, draw())
+  }
+}
+
+// Swaps two unlike atoms, if the number allows it.
+pub inline fn Crystal.judge_swap(edit self, site: Site, axis: Axis, chances: Chances, number: u32) {
+  spec point = site.point()
+  proved require site.is_within(@edge),
+    model.is_b(self, point) != model.is_b(self, point.along(axis, 1))
+  claim self == model.offered(old self, point, axis, chances, number)
+  claim model.keeps_the_rules(old self, self, chances)
   claim @is_b.count(atom => atom) == (old @is_b).count(atom => atom)
 
   other = @next_along(site, axis)
-  if @holds_b(site) == @holds_b(other) { return }
+  proof {
+    model.offer_is_local(self, point, axis, chances, number)
+    model.an_offer_keeps_the_rules(self, point, axis, chances, number)
+    model.same_neighbors(self, other.point(), point.along(axis, 1))
+    model.same_flip(model.flipped(self, point), other.point(), point.along(axis, 1))
+  }
 
   // The bond between the two is counted from both ends, and stays unlike. The other ten all change.
   unlike = @unlike_neighbors(site) + @unlike_neighbors(other) - 2
-  if accepts(chances, 5 - unlike, draw()) { @is_b.swap(@index(site), @index(other)) }
+  if accepts(chances, 5 - unlike, number) { @swap(site, other) }
+}
+
+inline fn Crystal.swap(edit self, site: Site, other: Site) {
+  proved require site.is_within(@edge), other.is_within(@edge), @holds_b(site) != @holds_b(other)
+  claim self == model.flipped(model.flipped(old self, site.point()), other.point())
+  claim @is_b.count(atom => atom) == (old @is_b).count(atom => atom)
+
+  proof {
+    model.flip_is_local(self, site.point(), other.point())
+    unfold model.flipped(self, site.point())
+    unfold model.flipped(model.flipped(self, site.point()), other.point())
+  }
+
+  @is_b.swap(@index(site), @index(other))
 }
 
 // Whether a swap that adds 2 * steps unlike bonds goes ahead, given its random number.
 pub fn accepts(chances: Chances, steps: Int, number: u32) -> Bool {
   require -5 <= steps <= 5
+  claim result == model.is_accepted(chances, steps, number)
 
   if steps > 0 {
     number < chances.uphill[steps - 1]
@@ -58,7 +99,11 @@ pub fn Crystal.unlike_bonds(self) -> Int {
   ends / 2
 }
 
-pub inline fn Crystal.holds_b(self, site: Site) -> Bool { @is_b[@index(site)] }
+pub inline fn Crystal.holds_b(self, site: Site) -> Bool {
+  claim if site.is_within(@edge) { result == model.is_b(self, site.point()) }
+
+  @is_b[@index(site)]
+}
 
 // Visits the sites in the order of `is_b`.
 pub inline fn each_site(edge: Edge, visit: fn(Site)) {
@@ -70,6 +115,19 @@ pub inline fn each_site(edge: Edge, visit: fn(Site)) {
 }
 
 inline fn Crystal.unlike_neighbors(self, site: Site) -> Int {
+  proved require site.is_within(@edge)
+  claim result == model.unlike_neighbors(self, site.point())
+
+  spec point = site.point()
+  proof {
+    model.same_site(self, point.plus(1, 0, 0), Site { ..site, x: @after(site.x) }.point())
+    model.same_site(self, point.plus(-1, 0, 0), Site { ..site, x: @before(site.x) }.point())
+    model.same_site(self, point.plus(0, 1, 0), Site { ..site, y: @after(site.y) }.point())
+    model.same_site(self, point.plus(0, -1, 0), Site { ..site, y: @before(site.y) }.point())
+    model.same_site(self, point.plus(0, 0, 1), Site { ..site, z: @after(site.z) }.point())
+    model.same_site(self, point.plus(0, 0, -1), Site { ..site, z: @before(site.z) }.point())
+  }
+
   own = @holds_b(site)
   Int(@holds_b(Site { ..site, x: @after(site.x) }) != own)
     + Int(@holds_b(Site { ..site, x: @before(site.x) }) != own)
@@ -80,6 +138,11 @@ inline fn Crystal.unlike_neighbors(self, site: Site) -> Int {
 }
 
 inline fn Crystal.next_along(self, site: Site, axis: Axis) -> Site {
+  proved require site.is_within(@edge)
+  claim result.is_within(@edge),
+    result.point().inside(@edge) == site.point().along(axis, 1).inside(@edge)
+  claim model.is_b(self, result.point()) == model.is_b(self, site.point().along(axis, 1))
+
   match axis {
     :x => Site { ..site, x: @after(site.x) }
     :y => Site { ..site, y: @after(site.y) }
@@ -87,7 +150,11 @@ inline fn Crystal.next_along(self, site: Site, axis: Axis) -> Site {
   }
 }
 
-inline fn Crystal.index(self, site: Site) -> Int { (site.z * @edge + site.y) * @edge + site.x }
+inline fn Crystal.index(self, site: Site) -> Int {
+  claim if site.is_within(@edge) { result == model.index(site.point(), @edge) }
+
+  (site.z * @edge + site.y) * @edge + site.x
+}
 
 inline fn Crystal.after(self, at: Int) -> Int {
   if at == @edge - 1 { 0 } else { at + 1 }
