@@ -9,7 +9,7 @@ import ./rows { Row, lanes, row, word_where }
 // A number's binary digits are read from the top, so the one at place 0 is worth 2^31.
 pub const places = 32
 
-pub type Choices { edge: Edge, start: u64 }
+pub type Choices { pub readonly edge: Edge, start: u64 }
 
 // A position in the sequence. One offer takes the next `places` words, and each of those has one
 // digit of all 64 samples' numbers.
@@ -20,11 +20,38 @@ pub fn Choices.new(seed: u64, edge: Edge) -> Choices { Choices { edge, start: sp
 // Returns the position of the first in a line of `edge` offers. No two offers share a word until
 // 2^59 have been made, which would take a century.
 pub fn Choices.for_line(self, sweep: Int, plane: Int, line: Int, axis: Axis) -> Position {
+  claim result == skipped(@for_plane(sweep, plane), 3 * @edge * line + Int(axis) * @edge)
+
+  proof skips_add(
+    @start,
+    3 * @edge * @edge * (sweep * @edge + plane),
+    3 * @edge * line + Int(axis) * @edge,
+  )
   skip_offers(@start, (((sweep * @edge + plane) * @edge + line) * 3 + Int(axis)) * @edge)
 }
 
 pub inline fn skip_offers(from: Position, count: Int) -> Position {
+  claim result == skipped(from, count)
+
   from +% u64.wrap(count) *% (splitmix.increment *% places)
+}
+
+// The position of a visit's first offer. A plane has three bonds to a site.
+pub spec fn Choices.for_plane(self, sweep: Int, plane: Int) -> Position {
+  opaque
+  skipped(@start, 3 * @edge * @edge * (sweep * @edge + plane))
+}
+
+pub spec fn skipped(from: Position, count: Int) -> Position {
+  opaque
+
+  claim if count == 0 { result == from }
+
+  u64((from + count * Int(splitmix.increment *% places)).floor_mod(1 << 64))
+}
+
+pub proof fn skips_add(from: Position, some_offers: Int, more: Int) {
+  claim skipped(skipped(from, some_offers), more) == skipped(from, some_offers + more)
 }
 
 // Returns a word with every sample's digit at one place.
@@ -72,7 +99,7 @@ const place_steps = row(k => u64(k) *% splitmix.increment)
 
 // Returns the positions of a row of offers.
 pub inline fn row_from(first: Position) -> Row {
-  claim every k in 0..lanes { result[k] == skip_offers(first, k) }
+  claim every k in 0..lanes { result[k] == skipped(first, k) }
 
   row(k => first +% offer_steps[k])
 }

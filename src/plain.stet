@@ -35,9 +35,15 @@ pub inline fn Crystal.offer_swap(
   claim @is_b.count(atom => atom) == (old @is_b).count(atom => atom)
   claim model.keeps_the_rules(old self, self, chances), @edge == old @edge
 
-  if @holds_b(site) != @holds_b(@next_along(site, axis)) {
-    @judge_swap(site, axis, chances, draw())
-  }
+  if @is_unlike(site, axis) { @judge_swap(site, axis, chances, draw()) }
+}
+
+// Whether a site's atom differs from the next one along the axis.
+pub inline fn Crystal.is_unlike(self, site: Site, axis: Axis) -> Bool {
+  proved require site.is_within(@edge)
+  claim result == (model.is_b(self, site.point()) != model.is_b(self, site.point().along(axis, 1)))
+
+  @holds_b(site) != @holds_b(@next_along(site, axis))
 }
 
 // Swaps two unlike atoms, if the number allows it.

@@ -4,6 +4,8 @@
 // slabs, and a sweep visits the insides of the slabs, and then the seams between them. That lets
 // cores work side by side (waves.stet). The slabs depend only on the edge, so the results don't
 // depend on the number of cores.
+part proofs/slabs
+
 import ./physics { Edge }
 
 // A seam reads three planes on each side, so this has to be at least 6.
@@ -12,21 +14,96 @@ const min_thickness = 8
 pub fn count(edge: Edge) -> Int { max(edge / min_thickness, 1) }
 
 // Slabs from `count(edge)` on are on later laps of the lattice.
-pub fn start(edge: Edge, slab: Int) -> Int { slab * edge / count(edge) }
+pub fn start(edge: Edge, slab: Int) -> Int {
+  claim if slab >= 0 { result == bound(edge, slab) }
 
-// Slab i has the planes from `bounds[i]` up to `bounds[i + 1]`.
-fn bounds(edge: Edge) -> List<Int> { List.filled_by(count(edge) + 1, i => start(edge, i)) }
-
-fn inside(first: Int, end: Int) -> List<Int> { List.filled_by(end - first - 3, i => first + 1 + i) }
-
-// The last seam ends with the plane numbered `edge`, which is plane 0.
-fn seam(end: Int) -> [Int; 3] { [end - 2, end - 1, end] }
+  slab * edge / count(edge)
+}
 
 // The order that decides the results, and that the plain version follows.
 pub fn plane_order(edge: Edge) -> List<Int> {
-  starts = bounds(edge)
+  claim result.size == edge, every turn in 0..edge { result[turn] == plane_at(edge, turn) }
+
+  // A sweep visits each plane once.
+  claim every plane in 0..edge { result[turn_of(edge, plane)] == plane }
+
   var order = List<Int>()
-  for i in 1..starts.size { order.append(inside(starts[i - 1], starts[i])) }
-  for end in starts[1..] { order.extend(seam(end).map(plane => plane % edge)) }
+  for slab in 0..count(edge) {
+    invariant order.size == bound(edge, slab) - 3 * slab
+    invariant every turn in 0..order.size { order[turn] == plane_at(edge, turn) }
+
+    proof slab_is_thick(edge, slab)
+    for plane in start(edge, slab) + 1..start(edge, slab + 1) - 2 {
+      invariant order.size == plane - 1 - 3 * slab
+      invariant every turn in 0..order.size { order[turn] == plane_at(edge, turn) }
+
+      proof turn_in_slab(edge, slab, plane)
+      order.push(plane)
+    }
+  }
+
+  // The last seam ends with the plane numbered `edge`, which is plane 0.
+  for slab in 0..count(edge) {
+    invariant order.size == edge - 3 * (count(edge) - slab)
+    invariant every turn in 0..order.size { order[turn] == plane_at(edge, turn) }
+
+    end = start(edge, slab + 1)
+    proof {
+      slab_is_thick(edge, slab)
+      turn_in_slab(edge, slab, end - 2)
+      turn_in_slab(edge, slab, end - 1)
+      turn_in_slab(edge, slab, end)
+    }
+
+    order.extend([end - 2, end - 1, end % edge])
+  }
+
+  prove every plane in 0..edge { order[turn_of(edge, plane)] == plane } by {
+    turns_are_planes(edge, plane)
+  }
+
   order
+}
+
+// Slab i's turn covers the planes after `bound(edge, i)`, up to and including the next bound.
+pub spec fn bound(edge: Edge, slab: Int) -> Int {
+  opaque
+
+  claim if slab == 0 { result == 0 }
+  claim if slab == count(edge) { result == edge }
+
+  (slab * edge).floor_div(count(edge))
+}
+
+pub spec fn slab_of(edge: Edge, plane: Int) -> Int {
+  opaque
+
+  claim bound(edge, result) < plane <= bound(edge, result + 1)
+
+  (plane * count(edge) - 1).floor_div(edge)
+}
+
+// How many of a sweep's visits come before the one to this plane.
+pub spec fn turn_of(edge: Edge, plane: Int) -> Int {
+  opaque
+
+  claim if 0 <= plane < edge { 0 <= result < edge }
+
+  number = if plane == 0 { Int(edge) } else { plane }
+  slab = slab_of(edge, number)
+  to_end = bound(edge, slab + 1) - number
+  proof {
+    if 0 <= plane < edge { first_lap(edge, number) }
+  }
+
+  if to_end >= 3 { number - 1 - 3 * slab } else { edge - 3 * (count(edge) - slab) + 2 - to_end }
+}
+
+pub spec fn plane_at(edge: Edge, turn: Int) -> Int {
+  opaque
+
+  claim 0 <= result < edge
+  claim if any plane in 0..edge { turn_of(edge, plane) == turn } { turn_of(edge, result) == turn }
+
+  range_list(0, edge).find_where(plane => turn_of(edge, plane) == turn) else 0
 }

@@ -251,3 +251,23 @@ pub proof fn same_neighbor(crystal: Crystal, a: Point, b: Point, x: Int, y: Int,
   cube.move_both(a, b, x, y, z, crystal.edge)
   same_site(crystal, a.plus(x, y, z), b.plus(x, y, z))
 }
+
+pub proof fn same_offer(
+  crystal: Crystal,
+  a: Point,
+  b: Point,
+  axis: Axis,
+  chances: Chances,
+  number: u32,
+) {
+  require a.inside(crystal.edge) == b.inside(crystal.edge)
+  claim offered(crystal, a, axis, chances, number) == offered(crystal, b, axis, chances, number)
+
+  step_both(a, b, axis, crystal.edge)
+  same_site(crystal, a, b)
+  same_site(crystal, a.along(axis, 1), b.along(axis, 1))
+  same_flip(crystal, a, b)
+  same_flip(flipped(crystal, a), a.along(axis, 1), b.along(axis, 1))
+  unfold offered(crystal, a, axis, chances, number)
+  unfold offered(crystal, b, axis, chances, number)
+}

@@ -1,0 +1,91 @@
+// Facts about the slabs' bounds.
+part of slabs
+
+pub proof fn slab_is_thick(edge: Edge, slab: Int) {
+  claim bound(edge, slab + 1) >= bound(edge, slab) + min(edge, min_thickness)
+}
+
+pub proof fn bounds_rise(edge: Edge, low: Int, high: Int) {
+  require low <= high
+  decreases high - low
+  claim bound(edge, high) >= bound(edge, low) + 3 * (high - low)
+
+  if low < high {
+    slab_is_thick(edge, high - 1)
+    bounds_rise(edge, low, high - 1)
+  }
+}
+
+pub proof fn only_slab(edge: Edge, slab: Int, plane: Int) {
+  require bound(edge, slab) < plane <= bound(edge, slab + 1)
+  claim slab_of(edge, plane) == slab
+
+  found = slab_of(edge, plane)
+  if found < slab { bounds_rise(edge, found + 1, slab) }
+  if found > slab { bounds_rise(edge, slab + 1, found) }
+}
+
+proof fn first_lap(edge: Edge, plane: Int) {
+  spec slab = slab_of(edge, plane)
+
+  require 1 <= plane <= edge
+
+  claim 0 <= slab < count(edge), bound(edge, slab) >= 3 * slab
+  claim bound(edge, slab + 1) <= edge - 3 * (count(edge) - slab - 1)
+  claim bound(edge, slab + 1) >= bound(edge, slab) + 3
+
+  slab_is_thick(edge, slab)
+  if slab < 0 { bounds_rise(edge, slab + 1, 0) } else { bounds_rise(edge, 0, slab) }
+  if slab >= count(edge) {
+    bounds_rise(edge, count(edge), slab)
+  } else {
+    bounds_rise(edge, slab + 1, count(edge))
+  }
+}
+
+proof fn turns_differ(edge: Edge, a: Int, b: Int) {
+  require 0 <= a < edge, 0 <= b < edge, a != b
+  claim turn_of(edge, a) != turn_of(edge, b)
+
+  (p, q) = (if a == 0 { Int(edge) } else { a }, if b == 0 { Int(edge) } else { b })
+  first_lap(edge, p)
+  first_lap(edge, q)
+  if slab_of(edge, p) < slab_of(edge, q) {
+    bounds_rise(edge, slab_of(edge, p) + 1, slab_of(edge, q))
+  }
+
+  if slab_of(edge, q) < slab_of(edge, p) {
+    bounds_rise(edge, slab_of(edge, q) + 1, slab_of(edge, p))
+  }
+
+  unfold turn_of(edge, a)
+  unfold turn_of(edge, b)
+}
+
+pub proof fn turns_are_planes(edge: Edge, plane: Int) {
+  require 0 <= plane < edge
+  claim plane_at(edge, turn_of(edge, plane)) == plane
+
+  found = plane_at(edge, turn_of(edge, plane))
+  if found != plane { turns_differ(edge, found, plane) }
+}
+
+proof fn turn_in_slab(edge: Edge, slab: Int, plane: Int) {
+  spec to_end = bound(edge, slab + 1) - plane
+  spec turn = if to_end >= 3 {
+    plane - 1 - 3 * slab
+  } else {
+    edge - 3 * (count(edge) - slab) + 2 - to_end
+  }
+
+  require 0 <= slab < count(edge), bound(edge, slab) < plane <= bound(edge, slab + 1)
+
+  claim 1 <= plane <= edge - to_end
+  claim plane_at(edge, turn) == if plane == edge { 0 } else { plane }
+
+  bounds_rise(edge, 0, slab)
+  bounds_rise(edge, slab + 1, count(edge))
+  only_slab(edge, slab, plane)
+  turns_are_planes(edge, if plane == edge { 0 } else { plane })
+  unfold turn_of(edge, if plane == edge { 0 } else { plane })
+}
