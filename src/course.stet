@@ -1,9 +1,11 @@
 // The model of a whole run: which offers one sample gets, in what order, and with which numbers.
 // Only claims use this module.
+part proofs/course
+
 import ./choices { Choices, Position, drawn, skipped }
-import ./cube { Point }
-import ./model { keeps_the_rules }
-import ./physics { Axis, Chances }
+import ./cube { Point, wrapped }
+import ./model { is_b, keeps_the_rules }
+import ./physics { Axis, Chances, Edge }
 import ./plain { Crystal }
 import ./slabs
 

@@ -73,6 +73,12 @@ pub proof fn stays_apart(at: Int, edge: Edge) {
   wrapped_sum(at, -1, edge)
 }
 
+pub proof fn are_apart(a: Int, b: Int, edge: Edge) {
+  claim if 0 < (a - b).abs() < edge { wrapped(a, edge) != wrapped(b, edge) }
+
+  wrapped_sum(b, a - b, edge)
+}
+
 // The sum of the first `count` terms.
 pub spec fn sum_to(count: Int, term: fn(Int) -> Int) -> Int {
   if count <= 0 { 0 } else { sum_to(count - 1, term) + term(count - 1) }
