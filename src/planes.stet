@@ -7,11 +7,15 @@
 // The site at `at` on line `line` of plane `plane` has x = plane + at, y = line + at and z = at,
 // modulo the edge. So a step in x leads to the next plane, a step in y to the next line, and a step
 // down in z to the next plane, the next line and the position before.
-part proofs/layout, proofs/offers
+part proofs/layout, proofs/offers, proofs/visits
 
 import ./choices { Position, skipped }
+import ./course { Bonds, Course, site_at }
 import ./cube { wrapped }
-import ./physics { Axis, Edge, sample_count }
+import ./model { is_b }
+import ./plain { Crystal }
+import ./slopes
+import ./physics { Axis, Chances, Edge, sample_count }
 import ./rows { Row, lanes, load, row, store }
 import ./swaps { Batch, Offers, Sites, SlicedChances, batch_size, max_depth }
 
@@ -30,6 +34,9 @@ pub type Plane {
 
 // False while its sites are lent out.
 pub fn Plane.has_sites(self) -> Bool { not @words.is_empty() }
+
+// Whether one sample of this is a given plane of the model's crystal.
+pub spec fn Plane.shows(self, view: View) -> Bool { @has_sites() and view.is_in(@words, @edge) }
 
 inline fn stride(edge: Edge) -> Int { (edge + 3).round_up(lanes) }
 
@@ -105,6 +112,19 @@ pub fn visit(
   require before.edge == here.edge, next.edge == here.edge, after.edge == here.edge
   require here.has_sites(), before.has_sites(), next.has_sites(), after.has_sites()
 
+  // In every sample, it does what the model does, one offer at a time.
+  claim every view: View {
+    if before.shows(view.beside(-1))
+        and (old here).shows(view)
+        and (old next).shows(view.beside(1))
+        and after.shows(view.beside(2)) {
+      visited = view.after_lines(chances.whole(), first, view.crystal.edge)
+      here.shows(visited) and next.shows(visited.beside(1))
+    }
+  }
+
+  claim here.edge == old here.edge, next.edge == old next.edge, here.has_sites(), next.has_sites()
+
   edge = here.edge
   numbers = here.numbers_per_row
   edit own = here.words
@@ -134,9 +154,11 @@ simd fn visit_words<depth>(
   chances: SlicedChances,
   first: Position,
 ) -> Int {
+  spec start = Reach { before, here: old here, next: old next, after, edge }
   require before.size == here.size, next.size == here.size, after.size == here.size
-  proved require 1 <= depth <= max_depth, Reach { before, here, next, after, edge }.is_laid_out()
+  proved require 1 <= depth <= max_depth, start.is_laid_out()
   claim is_laid_out(here, edge), is_laid_out(next, edge)
+  claim start.leads_to(Reach { ..start, here, next }, chances.whole(), first, edge)
 
   var batch = Batch.new(), position = first
   var previous = line_start(-1, edge), own = line_start(0, edge), following = line_start(1, edge)
@@ -144,6 +166,8 @@ simd fn visit_words<depth>(
     invariant is_laid_out(here, edge), is_laid_out(next, edge)
     invariant previous == first_word(edge, number - 1), own == first_word(edge, number)
     invariant following == first_word(edge, number + 1)
+    invariant position == skipped(first, 3 * edge * number)
+    invariant start.leads_to(Reach { ..start, here, next }, chances.whole(), first, number)
 
     last = line_start(number + 2, edge)
 
@@ -161,9 +185,19 @@ simd fn visit_words<depth>(
       number: proof_only(number),
     }
 
+    spec x = line.offering(:x, here, next, position)
     line.offer<depth>(:x, edit here, edit next, edit batch, edit position)
+    spec y = line.offering(:y, here, next, position)
     line.offer<depth>(:y, edit here, edit next, edit batch, edit position)
+    spec z = line.offering(:z, here, next, position)
     line.offer<depth>(:z, edit here, edit next, edit batch, edit position)
+    proof {
+      start.takes_a_line(first, x, y, z, Reach { ..start, here, next })
+      choices.skips_add(first, 3 * edge * number, edge)
+      choices.skips_add(first, 3 * edge * number + edge, edge)
+      choices.skips_add(first, 3 * edge * number + 2 * edge, edge)
+    }
+
     (previous, own, following) = (own, following, last)
   }
 

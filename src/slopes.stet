@@ -50,7 +50,7 @@ pub spec fn steps_up(
   5 - unlike_count(first, around_first, sample) - unlike_count(~first, around_second, sample)
 }
 
-spec fn unlike_count(site: u64, around: [u64; 5], sample: Int) -> Int {
+pub spec fn unlike_count(site: u64, around: [u64; 5], sample: Int) -> Int {
   Int(has_bit(around[0], sample) != has_bit(site, sample))
     + Int(has_bit(around[1], sample) != has_bit(site, sample))
     + Int(has_bit(around[2], sample) != has_bit(site, sample))

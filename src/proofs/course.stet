@@ -54,7 +54,7 @@ pub spec fn Bonds.bond_at(self, site: Point) -> Int? {
   wrapped(site.z + Int(@axis is :z), edge)
 }
 
-spec fn Bonds.is_flipped(self, site: Point, count: Int) -> Bool {
+pub spec fn Bonds.is_flipped(self, site: Point, count: Int) -> Bool {
   @bond_at(site) is some(at) and at < count and @moves(@crystal, at)
 }
 
@@ -179,7 +179,7 @@ pub spec fn is_untouched(plane: Int, visited: Int, edge: Edge) -> Bool {
     and wrapped(plane, edge) != wrapped(visited + 1, edge)
 }
 
-proof fn Bonds.stay_near(self, other: Int) {
+pub proof fn Bonds.stay_near(self, other: Int) {
   require is_untouched(other, @plane, @crystal.edge)
   claim agree_on(@crystal, @after(@crystal.edge), other)
 

@@ -25,7 +25,7 @@ spec fn Reach.word(self, line: Int, at: Int, x: Int, y: Int, z: Int) -> u64 {
   word_at(@plane(x - z), first_word(@edge, line + y - z) + at + z)
 }
 
-// Which words decide a bond's swap. `Reach.judges_like_the_model` shows that they're the right
+// Which words decide a bond's swap. `Offering.judges_like_the_model` shows that they're the right
 // ones.
 spec fn Reach.sites(self, line: Int, at: Int, axis: Axis) -> Sites {
   opaque
