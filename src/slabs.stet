@@ -6,6 +6,7 @@
 // depend on the number of cores.
 part proofs/slabs
 
+import ./cube { wrapped }
 import ./physics { Edge }
 
 // A seam reads three planes on each side, so this has to be at least 6.
@@ -106,4 +107,16 @@ pub spec fn plane_at(edge: Edge, turn: Int) -> Int {
   claim if any plane in 0..edge { turn_of(edge, plane) == turn } { turn_of(edge, result) == turn }
 
   range_list(0, edge).find_where(plane => turn_of(edge, plane) == turn) else 0
+}
+
+// A wave takes the planes in order, and starts a new sweep at each slab. So of two planes that are
+// near each other, it visits them as `plane_order` does.
+pub proof fn waves_keep_the_order(edge: Edge, plane: Int, near: Int) {
+  require edge >= min_thickness, (near - plane).abs() <= 2
+  claim slab_of(edge, near) + Int(near < plane)
+    == slab_of(edge, plane)
+      + Int(turn_of(edge, wrapped(near, edge)) < turn_of(edge, wrapped(plane, edge)))
+
+  if near > plane { order_of_neighbors(edge, plane, near) }
+  if near < plane { order_of_neighbors(edge, near, plane) }
 }

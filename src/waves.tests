@@ -67,3 +67,16 @@ test "a core stops pausing if the one that it waits for is stuck" {
 
   expect max_pauses < tasks < max_pauses + 16
 }
+
+test "the waves aren't finished until the last run is" {
+  var waves = Waves.new(each(16, 25), 2)
+  while waves.next() is some(task) {
+    expect not waves.are_finished()
+    :visit(run) = task else panic("a lone core never pauses")
+    expect waves.has_under_way(run)
+    waves.finish(task)
+    expect not waves.has_under_way(run)
+  }
+
+  expect waves.are_finished()
+}

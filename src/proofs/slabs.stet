@@ -89,3 +89,65 @@ proof fn turn_in_slab(edge: Edge, slab: Int, plane: Int) {
   turns_are_planes(edge, if plane == edge { 0 } else { plane })
   unfold turn_of(edge, if plane == edge { 0 } else { plane })
 }
+
+pub proof fn next_lap(edge: Edge, slab: Int, plane: Int) {
+  claim bound(edge, slab + count(edge)) == bound(edge, slab) + edge
+  claim slab_of(edge, plane + edge) == slab_of(edge, plane) + count(edge)
+
+  unfold bound(edge, slab)
+  unfold bound(edge, slab + count(edge))
+  unfold slab_of(edge, plane)
+  unfold slab_of(edge, plane + edge)
+}
+
+proof fn later_laps(edge: Edge, slab: Int, laps: Int) {
+  claim bound(edge, slab + laps * count(edge)) == bound(edge, slab) + laps * edge
+
+  unfold bound(edge, slab)
+  unfold bound(edge, slab + laps * count(edge))
+}
+
+// A plane has the same place in its slab on every lap.
+proof fn turn_on_any_lap(edge: Edge, plane: Int) {
+  spec to_end = bound(edge, slab_of(edge, plane) + 1) - plane
+  spec number = if wrapped(plane, edge) == 0 { Int(edge) } else { wrapped(plane, edge) }
+  claim bound(edge, slab_of(edge, number) + 1) - number == to_end
+  claim number - bound(edge, slab_of(edge, number)) == plane - bound(edge, slab_of(edge, plane))
+
+  laps = (plane - 1).floor_div(edge)
+  prove plane == number + laps * edge by { cube.whole_laps(plane - laps * edge, laps, edge) }
+  later_laps(edge, slab_of(edge, number), laps)
+  later_laps(edge, slab_of(edge, number) + 1, laps)
+  only_slab(edge, slab_of(edge, number) + laps * count(edge), plane)
+}
+
+proof fn order_of_neighbors(edge: Edge, low: Int, high: Int) {
+  spec (first, second) = (turn_of(edge, wrapped(low, edge)), turn_of(edge, wrapped(high, edge)))
+
+  require edge >= min_thickness, low < high <= low + 2
+
+  claim if high <= bound(edge, slab_of(edge, low) + 1) {
+    slab_of(edge, high) == slab_of(edge, low) and first < second
+  } else {
+    slab_of(edge, high) == slab_of(edge, low) + 1 and second < first
+  }
+
+  slab = slab_of(edge, low)
+  p = if wrapped(low, edge) == 0 { Int(edge) } else { wrapped(low, edge) }
+  q = if wrapped(high, edge) == 0 { Int(edge) } else { wrapped(high, edge) }
+  turn_on_any_lap(edge, low)
+  turn_on_any_lap(edge, high)
+  first_lap(edge, p)
+  first_lap(edge, q)
+  cube.wrapped_sum(low, high - low, edge)
+  slab_is_thick(edge, slab + 1)
+  unfold turn_of(edge, wrapped(low, edge))
+  unfold turn_of(edge, wrapped(high, edge))
+  if high <= bound(edge, slab + 1) {
+    only_slab(edge, slab, high)
+    prove q == p + high - low
+    only_slab(edge, slab_of(edge, p), q)
+  } else {
+    only_slab(edge, slab + 1, high)
+  }
+}
