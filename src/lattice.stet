@@ -1,7 +1,10 @@
 // All 64 samples, with a word for each site.
 import parallel
 import ./choices { Choices }
+import ./cube { Point }
 import ./mixing
+import ./model
+import ./samples
 import ./physics { Chances, Edge, Sample, sample_count }
 import ./plain
 import ./planes { Plane, wrap }
@@ -10,6 +13,13 @@ import ./sweeps
 import ./tally { Counts, Tally }
 
 pub type Lattice { pub readonly edge: Edge, planes: List<Plane> }
+
+// One sample, as the model sees it.
+pub spec fn Lattice.sample(self, sample: Int) -> plain.Crystal {
+  samples.crystal_of(@planes, @edge, sample)
+}
+
+pub spec fn Lattice.is_whole(self) -> Bool { samples.is_whole(@planes, @edge) }
 
 // Gives each sample exactly `b_count` atoms of B, in a random arrangement of its own.
 pub fn Lattice.mixed(edge: Edge, b_count: Int, seed: u64) -> Lattice {
@@ -23,18 +33,47 @@ pub fn Lattice.sweep(edit self, chances: Chances, choices: Choices, number: Int,
 
 pub fn Lattice.site(self, x: Int, y: Int, z: Int) -> u64 {
   require 0 <= x < @edge, 0 <= y < @edge, 0 <= z < @edge
+  claim if @is_whole() {
+    every sample in 0..64 {
+      has_bit(result, sample) == model.is_b(@sample(sample), Point { x, y, z })
+    }
+  }
+
+  prove every sample in 0..64 {
+    if @is_whole() {
+      model.is_b(@sample(sample), Point { x, y, z })
+        == samples.holds_b(@planes, @edge, sample, Point { x, y, z })
+    }
+  } by {
+    samples.crystal_has_the_sites(@planes, @edge, sample, Point { x, y, z })
+  }
 
   @planes[wrap(x - z, @edge)].line(wrap(y - z, @edge))[z]
 }
 
 pub fn Lattice.holds_b(self, sample: Sample, x: Int, y: Int, z: Int) -> Bool {
+  claim if @is_whole() { result == model.is_b(@sample(sample), Point { x, y, z }) }
+
   (@site(x, y, z) >> sample) & 1 == 1
 }
 
 // Copies one sample out, for the plain version.
 pub fn Lattice.crystal(self, sample: Sample) -> plain.Crystal {
-  var is_b = List<Bool>()
-  plain.each_site(@edge, at => is_b.push(@holds_b(sample, at.x, at.y, at.z)))
+  claim if @is_whole() { result == @sample(sample) }
+
+  edge = @edge
+  is_b = List.filled_by(
+    edge * edge * edge,
+    i => @holds_b(sample, i % edge, i / edge % edge, i / edge / edge),
+  )
+  prove every i in 0..is_b.size {
+    if @is_whole() { is_b[i] == @sample(sample).is_b[i] }
+  } by {
+    samples.every_index_has_a_site(i, edge)
+    unfold samples.site_with_index(i, edge)
+    unfold model.is_b(@sample(sample), samples.site_with_index(i, edge))
+  }
+
   plain.Crystal { edge: @edge, is_b }
 }
 

@@ -35,6 +35,9 @@ pub type Plane {
 // False while its sites are lent out.
 pub fn Plane.has_sites(self) -> Bool { not @words.is_empty() }
 
+// The word of the site at `at` on a line. Both numbers wrap.
+pub spec fn Plane.word(self, line: Int, at: Int) -> u64 { site_word(@words, @edge, line, at) }
+
 // Whether one sample of this is a given plane of the model's crystal.
 pub spec fn Plane.shows(self, view: View) -> Bool { @has_sites() and view.is_in(@words, @edge) }
 
@@ -69,10 +72,14 @@ pub inline fn Plane.edit_lines(edit self, change: fn(edit [u64])) {
 
 // Moves the plane out without copying it. What's left has no sites, until it's put back.
 pub fn Plane.lend(edit self) -> Plane {
+  claim result == old self, not @has_sites()
+
   Plane { edge: @edge, words: replace(edit @words, []), numbers_per_row: @numbers_per_row }
 }
 
 pub inline fn Plane.line(self, line: Int) -> [u64] {
+  claim result.size == @edge, every at in 0..@edge { result[at] == @word(line, at) }
+
   start = @start(line)
   @words[start..start + @edge]
 }
@@ -80,6 +87,17 @@ pub inline fn Plane.line(self, line: Int) -> [u64] {
 // Returns the sites from `at` on, and padding after the line's end. The line's number wraps.
 pub inline fn Plane.row(self, line: Int, at: Int) -> Row {
   require -2 <= at < @edge
+  claim every k in 0..lanes {
+    if at + k < @edge { result[k] == @word(line, at + k) }
+  }
+
+  prove every k in 0..lanes {
+    if @has_sites() and at + k < @edge {
+      word_at(@words, first_word(@edge, line) + at + k) == @word(line, at + k)
+    }
+  } by {
+    margins_wrap(@words, @edge, line, at + k)
+  }
 
   load(@words, @start(line) + at)
 }

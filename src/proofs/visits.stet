@@ -264,3 +264,21 @@ pub proof fn Plane.still_shows(self, view: View, other: View) {
 
   view.carries_over(@words, @edge, other)
 }
+
+pub proof fn Plane.has_the_site(self, view: View, line: Int, at: Int) {
+  require @shows(view)
+  claim has_bit(@word(line, at), view.sample) == is_b(view.crystal, site_at(view.plane, line, at))
+
+  view.holds_anywhere(@words, @edge, line, at)
+}
+
+pub proof fn Plane.shows_if_words_do(self, view: View) {
+  require @has_sites(), view.crystal.edge == @edge, 0 <= view.sample < 64
+  require every line in 0..@edge {
+    every at in 0..@edge {
+      has_bit(@word(line, at), view.sample) == is_b(view.crystal, site_at(view.plane, line, at))
+    }
+  }
+
+  claim @shows(view)
+}

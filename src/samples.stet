@@ -1,0 +1,108 @@
+// Reads one sample of a lattice's planes as the model's crystal. Only claims use this module.
+import ./course { line_of, plane_of, site_at }
+import ./cube { Point, wrapped }
+import ./model { is_b }
+import ./physics { Edge }
+import ./plain { Crystal }
+import ./planes { Plane, View }
+
+// Whether the planes make a cube, with none of them lent out.
+pub spec fn is_whole(lattice: [Plane], edge: Edge) -> Bool {
+  lattice.size == edge and every plane in lattice { plane.edge == edge and plane.has_sites() }
+}
+
+pub spec fn holds_b(lattice: [Plane], edge: Edge, sample: Int, site: Point) -> Bool {
+  lattice.get(plane_of(site, edge)) is some(plane)
+    and has_bit(plane.word(line_of(site, edge), site.z), sample)
+}
+
+pub spec fn crystal_of(lattice: [Plane], edge: Edge, sample: Int) -> Crystal {
+  opaque
+
+  claim result.edge == edge
+  claim every i in 0..edge * edge * edge {
+    result.is_b[i] == holds_b(lattice, edge, sample, site_with_index(i, edge))
+  }
+
+  Crystal {
+    edge,
+    is_b: range_list(0, edge * edge * edge)
+      .map(i => holds_b(lattice, edge, sample, site_with_index(i, edge))),
+  }
+}
+
+pub spec fn site_with_index(index: Int, edge: Edge) -> Point {
+  opaque
+  Point { x: index % edge, y: index / edge % edge, z: index / edge / edge }
+}
+
+pub proof fn every_index_has_a_site(index: Int, edge: Edge) {
+  spec site = site_with_index(index, edge)
+
+  require 0 <= index < edge * edge * edge
+
+  claim site.inside(edge) == site, model.index(site, edge) == index
+
+  unfold site_with_index(index, edge)
+  prove index / edge < edge * edge
+  prove 0 <= site.z < edge
+  prove site.z * edge + site.y == index / edge
+  unfold model.index(site, edge)
+}
+
+pub proof fn crystal_has_the_sites(lattice: [Plane], edge: Edge, sample: Int, site: Point) {
+  require is_whole(lattice, edge)
+  claim is_b(crystal_of(lattice, edge, sample), site) == holds_b(lattice, edge, sample, site)
+
+  found = site_with_index(model.index(site, edge), edge)
+  every_index_has_a_site(model.index(site, edge), edge)
+  model.one_index_each(site, found, edge)
+  course.same_place(site, found, edge)
+  unfold is_b(crystal_of(lattice, edge, sample), site)
+}
+
+// Whether each plane shows its own part of the crystal.
+pub spec fn shows(lattice: [Plane], crystal: Crystal, sample: Int) -> Bool {
+  lattice.size == crystal.edge
+    and every plane in 0..lattice.size { lattice[plane].shows(View { crystal, sample, plane }) }
+}
+
+pub proof fn shows_its_crystal(lattice: [Plane], edge: Edge, sample: Int) {
+  spec crystal = crystal_of(lattice, edge, sample)
+
+  require is_whole(lattice, edge), 0 <= sample < 64
+
+  claim shows(lattice, crystal, sample)
+
+  prove every plane in 0..edge { lattice[plane].shows(View { crystal, sample, plane }) } by {
+    prove every line in 0..edge {
+      every at in 0..edge {
+        has_bit(lattice[plane].word(line, at), sample) == is_b(crystal, site_at(plane, line, at))
+      }
+    } by {
+      crystal_has_the_sites(lattice, edge, sample, site_at(plane, line, at))
+    }
+
+    lattice[plane].shows_if_words_do(View { crystal, sample, plane })
+  }
+}
+
+pub proof fn shows_no_other(lattice: [Plane], crystal: Crystal, sample: Int) {
+  spec edge = crystal.edge
+
+  require shows(lattice, crystal, sample)
+
+  claim crystal == crystal_of(lattice, edge, sample)
+
+  prove every i in 0..edge * edge * edge {
+    crystal.is_b[i] == crystal_of(lattice, edge, sample).is_b[i]
+  } by {
+    site = site_with_index(i, edge)
+    plane = plane_of(site, edge)
+    every_index_has_a_site(i, edge)
+    lattice[plane].has_the_site(View { crystal, sample, plane }, line_of(site, edge), site.z)
+    course.same_place(site, site_at(plane, line_of(site, edge), site.z), edge)
+    model.same_site(crystal, site, site_at(plane, line_of(site, edge), site.z))
+    unfold is_b(crystal, site)
+  }
+}
