@@ -1,9 +1,13 @@
 // Sweeps a lattice's planes, on as many cores as it has slabs.
+part proofs/sweeps
+
 import parallel
 import splitmix
 import ./choices { Choices }
+import ./course { Course }
 import ./physics { Chances, Edge }
-import ./planes { Plane, wrap }
+import ./planes { Plane, View, wrap }
+import ./samples
 import ./slabs
 import ./swaps { SlicedChances }
 import ./waves { Task, Waves, reach_ahead, reach_back }
@@ -13,14 +17,23 @@ const max_round = 1 << 30
 
 // Makes `count` sweeps, of which the first is numbered `first`.
 pub fn run(edit lattice: List<Plane>, chances: Chances, choices: Choices, first: Int, count: Int) {
+  require count >= 0
+  spec size = (old lattice).size
+  claim if 3 <= size < 16 and samples.is_whole(old lattice, size) {
+    every sample in 0..64 {
+      samples.crystal_of(lattice, size, sample) == Course { chances, sample }.after_sweeps(
+        samples.crystal_of(old lattice, size, sample),
+        choices,
+        first,
+        count,
+      )
+    }
+  }
+
   edge = Edge(lattice.size)
   rule = Rule { chances: SlicedChances.new(chances), choices }
   if slabs.count(edge) == 1 {
-    order = slabs.plane_order(edge)
-    for sweep in 0..count {
-      for plane in order { rule.visit(edit lattice, plane, first + sweep, plane) }
-    }
-
+    rule.sweep_in_order(edit lattice, edge, first, count)
     return
   }
 
@@ -41,8 +54,31 @@ pub fn run(edit lattice: List<Plane>, chances: Chances, choices: Choices, first:
 
 type Rule { chances: SlicedChances, choices: Choices }
 
+fn Rule.sweep_in_order(self, edit lattice: [Plane], edge: Edge, first: Int, count: Int) {
+  spec is_whole = samples.is_whole(old lattice, edge)
+  proved require count >= 0
+  claim if is_whole { @leads_to(old lattice, lattice, edge, first, count, 0) }
+
+  order = slabs.plane_order(edge)
+  for sweep in 0..count {
+    invariant if is_whole { @leads_to(old lattice, lattice, edge, first, sweep, 0) }
+
+    for turn, plane in order {
+      invariant if is_whole { @leads_to(old lattice, lattice, edge, first, sweep, turn) }
+
+      spec before = lattice
+      @visit(edit lattice, plane, first + sweep, plane)
+      proof if is_whole {
+        @takes_a_turn(old lattice, before, lattice, edge, first, sweep, turn)
+      }
+    }
+  }
+}
+
 // Visits `plane`, which is at `index` in `held`. That wraps around if it's the whole lattice.
 fn Rule.visit(self, edit held: [Plane], index: Int, sweep: Int, plane: Int) {
+  claim @has_visited(old held, held, index, sweep, plane)
+
   following = wrap(index + 1, held.size)
   var here = held[index].lend(), next = held[following].lend()
   planes.visit(
