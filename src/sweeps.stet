@@ -12,11 +12,24 @@ import ./slabs
 import ./swaps { SlicedChances }
 import ./waves { Task, Waves, reach_ahead, reach_back }
 
-// A longer stage is done in several rounds, so that a wave's position can't overflow.
-const max_round = 1 << 30
+// Only tests change these. A stage of more than `max_round` sweeps is done in several rounds, so
+// that a wave's position can't overflow.
+pub data Sharing { max_round: Round = 1 << 30, pace: Pace = :cores }
+type Round = Int where 0 < it <= 1 << 30
+
+// A script stands in for the cores. It can start and finish jobs in any order that they could.
+pub type Pace = cores | scripted(List<Move>)
+pub type Move = start | finish(u8)
 
 // Makes `count` sweeps, of which the first is numbered `first`.
-pub fn run(edit lattice: List<Plane>, chances: Chances, choices: Choices, first: Int, count: Int) {
+pub fn run(
+  edit lattice: List<Plane>,
+  chances: Chances,
+  choices: Choices,
+  first: Int,
+  count: Int,
+  sharing: Sharing = Sharing {},
+) {
   require count >= 0
   spec size = (old lattice).size
   claim if 3 <= size < 16 and samples.is_whole(old lattice, size) {
@@ -37,18 +50,18 @@ pub fn run(edit lattice: List<Plane>, chances: Chances, choices: Choices, first:
     return
   }
 
-  for done in 0..count by max_round {
-    finished = parallel.work_through(
-      Agenda {
-        lattice: replace(edit lattice, []),
-        waves: Waves.new(edge, min(count - done, max_round)),
-      },
-      at_once: slabs.count(edge),
-      next: (edit agenda) => agenda.next(),
-      run: (take job) => job.run(rule, edge, first + done),
-      finish: (edit agenda, take job) => agenda.finish(job),
-    )
-    lattice = take finished.lattice
+  for done in 0..count by sharing.max_round {
+    agenda = Agenda {
+      lattice: replace(edit lattice, []),
+      waves: Waves.new(edge, min(count - done, sharing.max_round)),
+    }
+
+    finished = match sharing.pace {
+      :cores => agenda.share_out(rule, first + done)
+      :scripted(moves) => agenda.act_out(moves, rule, first + done)
+    }
+
+    lattice = finished.into_lattice()
   }
 }
 
@@ -94,6 +107,44 @@ fn Rule.visit(self, edit held: [Plane], index: Int, sweep: Int, plane: Int) {
 }
 
 type Agenda { lattice: List<Plane>, waves: Waves }
+
+fn Agenda.share_out(take self, rule: Rule, first_sweep: Int) -> Agenda {
+  edge = @waves.edge
+  parallel.work_through(
+    self,
+    at_once: slabs.count(edge),
+    next: (edit agenda) => agenda.next(),
+    run: (take job) => job.run(rule, edge, first_sweep),
+    finish: (edit agenda, take job) => agenda.finish(job),
+  )
+}
+
+// Does what `parallel.work_through` says it does, in the script's order. A job shares nothing, so
+// it makes no difference when it runs. Once the script ends, the jobs go one at a time.
+fn Agenda.act_out(take self, moves: [Move], rule: Rule, first_sweep: Int) -> Agenda {
+  var under_way = List<Job>(), step = 0
+  loop {
+    move = moves.get(step) else :finish(0)
+    step += 1
+    if move is :finish(which) and not under_way.is_empty() {
+      @finish(under_way.swap_remove(Int(which) % under_way.size))
+    } else if @next() is some(job) {
+      under_way.push(job.run(rule, @waves.edge, first_sweep))
+    } else if under_way.is_empty() {
+      return self
+    }
+  }
+}
+
+fn Agenda.into_lattice(take self) -> List<Plane> {
+  claim samples.is_whole(result, @waves.edge), result == @lattice, @waves.are_finished()
+
+  edge = @waves.edge
+  is_whole =
+    @lattice.size == edge and @lattice.all(plane => plane.edge == edge and plane.has_sites())
+  if not (is_whole and @waves.are_finished()) { panic("a job was lost") }
+  take @lattice
+}
 
 // A job owns the planes that it reaches, until it's finished. A pause only stirs `scrap`.
 type Job { task: Task, held: List<Plane> = [], scrap: u64 = 1 }
