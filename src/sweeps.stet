@@ -1,16 +1,18 @@
 // Sweeps a lattice's planes, on as many cores as it has slabs.
-part proofs/sweeps
+part proofs/agenda, proofs/stories, proofs/sweeps
 
 import parallel
 import splitmix
 import ./choices { Choices }
 import ./course { Course }
+import ./cube { wrapped }
+import ./plain { Crystal }
 import ./physics { Chances, Edge }
 import ./planes { Plane, View, wrap }
 import ./samples
 import ./slabs
 import ./swaps { SlicedChances }
-import ./waves { Task, Waves, reach_ahead, reach_back }
+import ./waves { Run, Task, Waves, reach_ahead, reach_back }
 
 // Only tests change these. A stage of more than `max_round` sweeps is done in several rounds, so
 // that a wave's position can't overflow.
@@ -32,7 +34,13 @@ pub fn run(
 ) {
   require count >= 0
   spec size = (old lattice).size
-  claim if 3 <= size < 16 and samples.is_whole(old lattice, size) {
+  claim if 3 <= size <= 1024 and samples.is_whole(old lattice, size) {
+    samples.is_whole(lattice, size)
+  }
+
+  claim if 3 <= size <= 1024
+      and (size < 16 or sharing.pace is :scripted(_))
+      and samples.is_whole(old lattice, size) {
     every sample in 0..64 {
       samples.crystal_of(lattice, size, sample) == Course { chances, sample }.after_sweeps(
         samples.crystal_of(old lattice, size, sample),
@@ -50,18 +58,30 @@ pub fn run(
     return
   }
 
-  for done in 0..count by sharing.max_round {
-    agenda = Agenda {
-      lattice: replace(edit lattice, []),
-      waves: Waves.new(edge, min(count - done, sharing.max_round)),
+  spec is_whole = samples.is_whole(lattice, edge)
+  var done = 0
+  while done < count {
+    invariant 0 <= done <= count, not is_whole or samples.is_whole(lattice, edge)
+    invariant if is_whole and sharing.pace is :scripted(_) {
+      rule.leads_to(old lattice, lattice, edge, first, done, 0)
     }
 
+    sweeps = min(count - done, sharing.max_round)
+    agenda = Agenda { lattice: replace(edit lattice, []), waves: Waves.new(edge, sweeps) }
+
+    spec start = agenda
     finished = match sharing.pace {
       :cores => agenda.share_out(rule, first + done)
       :scripted(moves) => agenda.act_out(moves, rule, first + done)
     }
 
-    lattice = finished.into_lattice()
+    spec end = finished
+    lattice = finished.into_lattice(edge)
+    proof if is_whole and sharing.pace is :scripted(_) {
+      rule.takes_a_round(old lattice, start, end, first, done)
+    }
+
+    done += sweeps
   }
 }
 
@@ -122,8 +142,20 @@ fn Agenda.share_out(take self, rule: Rule, first_sweep: Int) -> Agenda {
 // Does what `parallel.work_through` says it does, in the script's order. A job shares nothing, so
 // it makes no difference when it runs. Once the script ends, the jobs go one at a time.
 fn Agenda.act_out(take self, moves: [Move], rule: Rule, first_sweep: Int) -> Agenda {
+  spec edge = (old self).waves.edge
+  proved require @waves.running == 0, @waves.pausing == 0
+  claim (old self).leads_to(result, rule, first_sweep), result.waves.are_finished()
+
   var under_way = List<Job>(), step = 0
   loop {
+    invariant @waves.edge == edge, @waves.sweeps == (old self).waves.sweeps
+    invariant @waves.running + @waves.pausing == under_way.size
+    invariant every story: Story {
+      if story.follows(rule, edge, first_sweep) and story.has_agenda(old self) {
+        story.has_all(self, under_way)
+      }
+    }
+
     move = moves.get(step) else :finish(0)
     step += 1
     if move is :finish(which) and not under_way.is_empty() {
@@ -136,10 +168,9 @@ fn Agenda.act_out(take self, moves: [Move], rule: Rule, first_sweep: Int) -> Age
   }
 }
 
-fn Agenda.into_lattice(take self) -> List<Plane> {
-  claim samples.is_whole(result, @waves.edge), result == @lattice, @waves.are_finished()
+fn Agenda.into_lattice(take self, edge: Edge) -> List<Plane> {
+  claim samples.is_whole(result, edge), result == @lattice, @waves.are_finished()
 
-  edge = @waves.edge
   is_whole =
     @lattice.size == edge and @lattice.all(plane => plane.edge == edge and plane.has_sites())
   if not (is_whole and @waves.are_finished()) { panic("a job was lost") }
@@ -150,36 +181,146 @@ fn Agenda.into_lattice(take self) -> List<Plane> {
 type Job { task: Task, held: List<Plane> = [], scrap: u64 = 1 }
 
 fn Agenda.next(edit self) -> Job? {
-  task = try @waves.next()
-  var job = Job { task }
-  if task is :visit(visits) {
-    edge = @lattice.size
-    for plane in visits.start - reach_back..visits.end + reach_ahead {
-      job.held.push(@lattice[plane % edge].lend())
+  claim @waves.edge == old @waves.edge, @waves.sweeps == old @waves.sweeps
+  claim @waves.running + @waves.pausing
+    == old @waves.running + old @waves.pausing + Int(result is not none)
+  claim if result is none and @waves.running == 0 { @waves.are_finished() }
+  claim every story: Story {
+    if story.has_agenda(old self) {
+      story.has_agenda(self)
+        and (result is none or (result is some(job) and story.has_job(job, false)))
     }
   }
 
+  next = @waves.next()
+  held = if next is some(:visit(visits)) { @lend(visits) } else { List<Plane>() }
+  prove every story: Story {
+    if story.has_agenda(old self) { story.has_agenda(self) }
+  } by {
+    story.lends(old self, self)
+  }
+
+  job = Job { task: try next, held }
+  prove every story: Story {
+    if story.has_agenda(old self) { story.has_job(job, false) }
+  } by {
+    if job.task is :visit(visits) { story.gives_a_job(old self, visits, job) }
+  }
+
   job
+}
+
+fn Agenda.lend(edit self, run: Run) -> List<Plane> {
+  spec low = run.start - reach_back
+  proved require 0 < run.start < run.end
+  claim (old self).only_lends(self), @waves == old @waves, result.size == run.end - run.start + 3
+  claim if @lattice.size == @waves.edge { are_lent_from(result, old @lattice, @waves.edge, low) }
+
+  var held = List<Plane>()
+  for plane in run.start - reach_back..run.end + reach_ahead {
+    invariant (old self).only_lends(self), held.size == plane - low
+    invariant if @lattice.size == @waves.edge {
+      are_lent_from(held, old @lattice, @waves.edge, low)
+    }
+
+    prove plane % @waves.edge == wrapped(plane, @waves.edge)
+    held.push(@lattice[plane % @waves.edge].lend())
+  }
+
+  held
 }
 
 // About two microseconds.
 const pause_steps = 300
 
 fn Job.run(take self, rule: Rule, edge: Edge, first_sweep: Int) -> Job {
-  match @task {
-    :visit(visits) => for plane in visits.start..visits.end {
-      index = plane - visits.start + reach_back
-      rule.visit(edit @held, index, first_sweep + visits.sweep(edge, plane), plane % edge)
+  claim every story: Story {
+    if story.follows(rule, edge, first_sweep) and story.has_job(old self, false) {
+      story.has_job(result, true)
     }
+  }
+
+  match @task {
+    :visit(visits) => rule.visit_run(edit @held, visits, edge, first_sweep)
     :pause => for _ in 0..pause_steps { @scrap = splitmix.mix(@scrap) }
   }
 
   self
 }
 
+fn Rule.visit_run(self, edit held: [Plane], run: Run, edge: Edge, first_sweep: Int) {
+  spec low = run.start - reach_back
+  require 0 < run.start < run.end
+  claim held.size == (old held).size
+  claim every story: Story {
+    if story.starts_run(self, old held, run, edge, first_sweep) {
+      story.holds(held, low, run.wave, run.end)
+    }
+  }
+
+  for plane in run.start..run.end {
+    invariant held.size == (old held).size
+    invariant every story: Story {
+      if story.starts_run(self, old held, run, edge, first_sweep) {
+        story.holds(held, low, run.wave, plane)
+      }
+    }
+
+    spec before = held
+    @visit(
+      edit held,
+      plane - run.start + reach_back,
+      first_sweep + run.sweep(edge, plane),
+      plane % edge,
+    )
+    prove plane % edge == wrapped(plane, edge)
+    prove every story: Story {
+      if story.starts_run(self, old held, run, edge, first_sweep) {
+        story.holds(held, low, run.wave, plane + 1)
+      }
+    } by {
+      story.takes_a_visit(self, before, held, low, run.wave, plane)
+    }
+  }
+}
+
 fn Agenda.finish(edit self, take job: Job) {
+  claim @waves.edge == old @waves.edge, @waves.sweeps == old @waves.sweeps
+  claim @waves.running + @waves.pausing == old @waves.running + old @waves.pausing - 1
+  claim every story: Story {
+    if story.has_agenda(old self) and story.has_job(old job, true) { story.has_agenda(self) }
+  }
+
+  spec (task, held) = (job.task, job.held)
   @waves.finish(job.task)
-  :visit(visits) = job.task else return
-  edge = @lattice.size
-  for i, plane in take job.held { @lattice[(visits.start - reach_back + i) % edge] = plane }
+  if job.task is :visit(visits) {
+    put_back(edit @lattice, @waves.edge, take job.held, visits.start - reach_back)
+  }
+
+  prove every story: Story {
+    if story.has_agenda(old self) and story.has_job(old job, true) { story.has_agenda(self) }
+  } by {
+    if task is :visit(visits) {
+      prove (old @waves).has_room_for(visits)
+      (old @waves).stay_in_line(0, visits.wave)
+      (old @waves).stay_in_line(visits.wave + 1, slabs.count(@waves.edge))
+      story.takes_a_job_back(old self, self, visits, held)
+    } else {
+      story.lends(old self, self)
+    }
+  }
+}
+
+fn put_back(edit lattice: [Plane], edge: Edge, take held: List<Plane>, low: Int) {
+  spec fits = low >= 0 and (old held).size <= edge and (old lattice).size == edge
+  claim if fits {
+    are_put_back(old lattice, lattice, edge, old held, low, (old held).size)
+  }
+
+  for i, plane in take held {
+    invariant if fits { are_put_back(old lattice, lattice, edge, old held, low, i) }
+
+    proof if fits { one_place_back(edge, low, i) }
+    lattice[(low + i) % edge] = plane
+  }
 }

@@ -104,6 +104,15 @@ pub spec fn Waves.is_under_way(self, run: Run) -> Bool {
     and run.end + reach_ahead <= @position(run.wave + 1) - reach_back
 }
 
+// The same, without saying that the run has been given out.
+pub spec fn Waves.has_room_for(self, run: Run) -> Bool {
+  0 <= run.wave < slabs.count(@edge)
+    and slabs.bound(@edge, run.wave) < run.start
+    and run.start == @position(run.wave)
+    and run.start < run.end
+    and run.end + reach_ahead <= @position(run.wave + 1) - reach_back
+}
+
 // No two runs that are under way reach the same plane.
 pub proof fn Waves.runs_share_no_plane(self, a: Run, b: Run) {
   require @is_under_way(a), @is_under_way(b), a.wave < b.wave

@@ -70,6 +70,29 @@ pub proof fn turns_are_planes(edge: Edge, plane: Int) {
   if found != plane { turns_differ(edge, found, plane) }
 }
 
+pub proof fn planes_are_turns(edge: Edge, turn: Int) {
+  require 0 <= turn < edge
+  claim turn_of(edge, plane_at(edge, turn)) == turn
+
+  planes = range_list(0, edge)
+  prove every a in 0..edge {
+    every b in 0..edge {
+      if a != b { turn_of(edge, a) != turn_of(edge, b) }
+    }
+  } by {
+    turns_differ(edge, a, b)
+  }
+
+  prove every plane in planes { planes.has(turn_of(edge, plane)) } by {
+    prove planes[turn_of(edge, plane)] == turn_of(edge, plane)
+  }
+
+  prove planes.all_distinct(plane => turn_of(edge, plane))
+  pigeonhole(planes, plane => turn_of(edge, plane), planes)
+  prove planes[turn] == turn
+  prove any plane in planes { turn_of(edge, plane) == turn }
+}
+
 proof fn turn_in_slab(edge: Edge, slab: Int, plane: Int) {
   spec to_end = bound(edge, slab + 1) - plane
   spec turn = if to_end >= 3 {
