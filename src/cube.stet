@@ -167,3 +167,134 @@ pub proof fn one_site_differs(
     more,
   )
 }
+
+// A square's rows add up to the same as its columns.
+proof fn swap_sums(
+  size: Int,
+  cell: fn(Int, Int) -> Int,
+  row: fn(Int) -> Int,
+  column: fn(Int) -> Int,
+) {
+  require every i in 0..size { row(i) == sum_to(size, j => cell(i, j)) }
+  require every j in 0..size { column(j) == sum_to(size, i => cell(i, j)) }
+  claim sum_to(size, row) == sum_to(size, column)
+
+  swap_first_rows(size, size, cell)
+  same_sums(size, row, i => sum_to(size, j => cell(i, j)))
+  same_sums(size, column, j => sum_to(size, i => cell(i, j)))
+}
+
+proof fn swap_first_rows(rows: Int, columns: Int, cell: fn(Int, Int) -> Int) {
+  claim sum_to(rows, i => sum_to(columns, j => cell(i, j)))
+    == sum_to(columns, j => sum_to(rows, i => cell(i, j)))
+
+  if rows > 0 {
+    swap_first_rows(rows - 1, columns, cell)
+    added_sums(
+      columns,
+      j => sum_to(rows - 1, i => cell(i, j)),
+      j => cell(rows - 1, j),
+      j => sum_to(rows, i => cell(i, j)),
+    )
+  } else {
+    only_zeros(columns, j => sum_to(rows, i => cell(i, j)))
+  }
+}
+
+pub proof fn only_zeros(count: Int, f: fn(Int) -> Int) {
+  require every i in 0..count { f(i) == 0 }
+  claim sum_to(count, f) == 0
+
+  if count > 0 { only_zeros(count - 1, f) }
+}
+
+// A sum around the cube can start anywhere. This is its first `count` terms, from `start` on.
+proof fn starts_anywhere(edge: Edge, f: fn(Int) -> Int, g: fn(Int) -> Int, start: Int, count: Int) {
+  require 0 <= start < edge,
+    0 <= count <= edge,
+    every i in 0..edge { g(i) == f(wrapped(i + start, edge)) }
+  claim sum_to(count, g) + sum_to(start, f)
+    == sum_to(min(start + count, edge), f) + sum_to(start + count - edge, f)
+
+  if count > 0 { starts_anywhere(edge, f, g, start, count - 1) }
+}
+
+// A total can be added up by the lattice's planes and lines, which slant, and can start at any
+// height. `slanted` takes the plane, the line and the position on it.
+pub proof fn total_by_planes(
+  edge: Edge,
+  term: fn(Point) -> Int,
+  slanted: fn(Int, Int, Int) -> Int,
+  height: Int,
+) {
+  require every plane in 0..edge {
+    every line in 0..edge {
+      every at in 0..edge {
+        slanted(plane, line, at)
+          == term(Point { x: plane + at, y: line + at, z: at + height }.inside(edge))
+      }
+    }
+  }
+
+  require -1 <= height <= 0
+  claim sum_to(edge, plane => sum_to(edge, line => sum_to(edge, at => slanted(plane, line, at))))
+    == total(edge, term)
+
+  swap_sums(
+    edge,
+    (plane, line) => sum_to(edge, at => slanted(plane, line, at)),
+    plane => sum_to(edge, line => sum_to(edge, at => slanted(plane, line, at))),
+    line => sum_to(edge, plane => sum_to(edge, at => slanted(plane, line, at))),
+  )
+  prove every line in 0..edge {
+    sum_to(edge, plane => sum_to(edge, at => slanted(plane, line, at)))
+      == sum_to(edge, at => sum_to(edge, plane => slanted(plane, line, at)))
+  } by {
+    swap_first_rows(edge, edge, (plane, at) => slanted(plane, line, at))
+  }
+
+  swap_sums(
+    edge,
+    (line, at) => sum_to(edge, plane => slanted(plane, line, at)),
+    line => sum_to(edge, plane => sum_to(edge, at => slanted(plane, line, at))),
+    at => sum_to(edge, line => sum_to(edge, plane => slanted(plane, line, at))),
+  )
+  prove every at in 0..edge {
+    sum_to(edge, line => sum_to(edge, plane => slanted(plane, line, at)))
+      == sum_to(edge, y => sum_to(edge, x => term(Point {
+        x,
+        y,
+        z: wrapped(at + wrapped(height, edge), edge),
+      })))
+  } by {
+    z = wrapped(at + wrapped(height, edge), edge)
+    prove every line in 0..edge {
+      sum_to(edge, plane => slanted(plane, line, at))
+        == sum_to(edge, x => term(Point { x, y: wrapped(line + at, edge), z }))
+    } by {
+      starts_anywhere(
+        edge,
+        x => term(Point { x, y: wrapped(line + at, edge), z }),
+        plane => slanted(plane, line, at),
+        at,
+        edge,
+      )
+    }
+
+    starts_anywhere(
+      edge,
+      y => sum_to(edge, x => term(Point { x, y, z })),
+      line => sum_to(edge, plane => slanted(plane, line, at)),
+      at,
+      edge,
+    )
+  }
+
+  starts_anywhere(
+    edge,
+    z => sum_to(edge, y => sum_to(edge, x => term(Point { x, y, z }))),
+    at => sum_to(edge, line => sum_to(edge, plane => slanted(plane, line, at))),
+    wrapped(height, edge),
+    edge,
+  )
+}

@@ -11,7 +11,7 @@ part proofs/layout, proofs/offers, proofs/visits
 
 import ./choices { Position, skipped }
 import ./course { Bonds, Course, site_at }
-import ./cube { wrapped }
+import ./cube { sum_to, wrapped }
 import ./model { is_b }
 import ./plain { Crystal }
 import ./slopes
@@ -38,6 +38,14 @@ pub fn Plane.has_sites(self) -> Bool { not @words.is_empty() }
 // The word of the site at `at` on a line. Both numbers wrap.
 pub spec fn Plane.word(self, line: Int, at: Int) -> u64 { site_word(@words, @edge, line, at) }
 
+pub spec fn Plane.b_count(self, sample: Int) -> Int {
+  sum_to(@edge, line => @b_in_line(line, sample))
+}
+
+pub spec fn Plane.b_in_line(self, line: Int, sample: Int) -> Int {
+  sum_to(@edge, at => Int(has_bit(@word(line, at), sample)))
+}
+
 // Whether one sample of this is a given plane of the model's crystal.
 pub spec fn Plane.shows(self, view: View) -> Bool { @has_sites() and view.is_in(@words, @edge) }
 
@@ -49,25 +57,24 @@ type Start = Int where lanes <= it < 1 << 21
 // The vector at each end is for the first line's margin, and for reading past the last line.
 pub fn Plane.new(edge: Edge) -> Plane {
   claim result.edge == edge, result.has_sites()
+  claim every line in 0..edge {
+    every at in 0..edge { result.word(line, at) == 0 }
+  }
 
   words = List.filled(edge * stride(edge) + 2 * lanes, u64(0))
   proof starts_blank(words, edge)
   Plane { edge, words }
 }
 
-// Has `change` edit each line's sites, in order.
-pub inline fn Plane.edit_lines(edit self, change: fn(edit [u64])) {
+// Has `change` edit one line's sites.
+pub inline fn Plane.edit_line(edit self, line: Int, change: fn(edit [u64])) {
   require @has_sites()
 
-  for line in 0..@edge {
-    invariant is_laid_out(@words, @edge)
-
-    spec before = @words
-    start = line_start(line, @edge)
-    change(edit @words[start..start + @edge])
-    refresh_margins(edit @words, start, @edge)
-    proof stays_laid_out(before, @words, @edge, line, line)
-  }
+  spec before = @words
+  start = @start(line)
+  change(edit @words[start..start + @edge])
+  refresh_margins(edit @words, start, @edge)
+  proof stays_laid_out(before, @words, @edge, line, line)
 }
 
 // Moves the plane out without copying it. What's left has no sites, until it's put back.

@@ -32,6 +32,14 @@ pub inline fn lanes_where(test: fn(Int) -> Bool) -> u64 {
   mask
 }
 
+// Moves a mask of lanes up, to start at bit `at`.
+pub inline fn shifted(mask: u64, at: Int) -> u64 {
+  require 0 <= at <= 64 - lanes
+  claim every i in 0..64 { has_bit(result, i) == has_bit(mask, i - at) }
+
+  mask << at
+}
+
 // A full adder, which returns the sum and the carry.
 pub inline fn add_bits(a: u64, b: u64, c: u64) -> (u64, u64) { (a ^ b ^ c, majority(a, b, c)) }
 

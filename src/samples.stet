@@ -1,6 +1,6 @@
 // Reads one sample of a lattice's planes as the model's crystal. Only claims use this module.
 import ./course { line_of, plane_of, site_at }
-import ./cube { Point, wrapped }
+import ./cube { Point, sum_to, wrapped }
 import ./model { is_b }
 import ./physics { Edge }
 import ./plain { Crystal }
@@ -105,4 +105,94 @@ pub proof fn shows_no_other(lattice: [Plane], crystal: Crystal, sample: Int) {
     model.same_site(crystal, site, site_at(plane, line_of(site, edge), site.z))
     unfold is_b(crystal, site)
   }
+}
+
+pub spec fn word(lattice: [Plane], plane: Int, line: Int, at: Int) -> u64 {
+  if lattice.get(plane) is some(found) { found.word(line, at) } else { 0 }
+}
+
+// The number of B in one of the lattice's planes.
+pub spec fn b_count(lattice: [Plane], plane: Int, sample: Int) -> Int {
+  if lattice.get(plane) is some(found) { found.b_count(sample) } else { 0 }
+}
+
+proof fn word_is_site(
+  lattice: [Plane],
+  edge: Edge,
+  sample: Int,
+  plane: Int,
+  line: Int,
+  at: Int,
+  site: Point,
+) {
+  require is_whole(lattice, edge),
+    0 <= sample < 64,
+    site.inside(edge) == site_at(plane, line, at).inside(edge)
+  claim has_bit(word(lattice, wrapped(plane, edge), line, at), sample)
+    == is_b(crystal_of(lattice, edge, sample), site)
+
+  view = View { crystal: crystal_of(lattice, edge, sample), sample, plane: wrapped(plane, edge) }
+  shows_its_crystal(lattice, edge, sample)
+  lattice[view.plane].has_the_site(view, line, at)
+  cube.add_to_both(plane, view.plane, at, edge)
+  model.same_site(view.crystal, site, site_at(view.plane, line, at))
+}
+
+pub proof fn planes_hold_every_b(lattice: [Plane], edge: Edge, sample: Int) {
+  spec crystal = crystal_of(lattice, edge, sample)
+
+  require is_whole(lattice, edge), 0 <= sample < 64
+
+  claim sum_to(edge, plane => b_count(lattice, plane, sample)) == model.b_count(crystal)
+
+  prove every plane in 0..edge {
+    every line in 0..edge {
+      every at in 0..edge {
+        has_bit(word(lattice, plane, line, at), sample)
+          == is_b(crystal, site_at(plane, line, at).inside(edge))
+      }
+    }
+  } by {
+    word_is_site(lattice, edge, sample, plane, line, at, site_at(plane, line, at).inside(edge))
+  }
+
+  cube.total_by_planes(
+    edge,
+    site => Int(is_b(crystal, site)),
+    (plane, line, at) => Int(has_bit(word(lattice, plane, line, at), sample)),
+    0,
+  )
+  prove every plane in 0..edge {
+    b_count(lattice, plane, sample) == sum_to(
+      edge,
+      line => sum_to(edge, at => Int(has_bit(word(lattice, plane, line, at), sample))),
+    )
+  } by {
+    found = lattice[plane]
+    prove every line in 0..edge {
+      found.b_in_line(line, sample)
+        == sum_to(edge, at => Int(has_bit(word(lattice, plane, line, at), sample)))
+    } by {
+      cube.same_sums(
+        edge,
+        at => Int(has_bit(found.word(line, at), sample)),
+        at => Int(has_bit(word(lattice, plane, line, at), sample)),
+      )
+    }
+
+    cube.same_sums(
+      edge,
+      line => found.b_in_line(line, sample),
+      line => sum_to(edge, at => Int(has_bit(word(lattice, plane, line, at), sample))),
+    )
+  }
+
+  cube.same_sums(
+    edge,
+    plane => b_count(lattice, plane, sample),
+    plane => sum_to(
+      edge,
+      line => sum_to(edge, at => Int(has_bit(word(lattice, plane, line, at), sample))),
+    ),
+  )
 }

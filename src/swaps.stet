@@ -249,14 +249,7 @@ pub inline fn Batch.decide<depth>(
       .race_ends(race.below[k], race.settled[k], depth, above[k], accepted[k], @slot(at + k))
   }
 
-  (accepted, shifted(lanes_where(k => unsettled[k] != 0), at))
-}
-
-inline fn shifted(mask: u64, at: Int) -> u64 {
-  require 0 <= at <= batch_size - lanes
-  claim every i in 0..batch_size { has_bit(result, i) == has_bit(mask, i - at) }
-
-  mask << at
+  (accepted, rows.shifted(lanes_where(k => unsettled[k] != 0), at))
 }
 
 // Saves the slopes' terms, and returns the swaps that go downhill and those that are level.

@@ -98,3 +98,26 @@ spec fn is_refreshed(before: [u64], after: [u64], start: Int, edge: Edge) -> Boo
     at == start + edge or at == start - 1 or at == start - 2 or after[at] == before[at]
   }
 }
+
+pub spec fn Plane.sites(self, line: Int) -> [u64] {
+  claim if @has_sites() {
+    result.size == @edge and every at in 0..@edge { result[at] == @word(line, at) }
+  }
+
+  if @has_sites() {
+    @words[first_word(@edge, line)..first_word(@edge, line) + @edge]
+  } else {
+    []
+  }
+}
+
+pub spec fn Plane.differs_only_in(self, after: Plane, line: Int) -> Bool {
+  after.edge == @edge and differs_only_in(@words, after.words, @edge, line, line)
+}
+
+pub proof fn Plane.other_lines_stay(self, after: Plane, line: Int, other: Int) {
+  require @differs_only_in(after, line), 0 <= line < @edge, 0 <= other < @edge, other != line
+  claim every at in 0..@edge { after.word(other, at) == @word(other, at) }
+
+  lines_are_apart(@edge, line, other)
+}
