@@ -298,3 +298,22 @@ pub proof fn total_by_planes(
     edge,
   )
 }
+
+// Zeros at the end of a sum can be left off.
+pub proof fn cut_short(count: Int, f: fn(Int) -> Int, g: fn(Int) -> Int, end: Int) {
+  require every i in 0..count {
+    f(i) == if i < end { g(i) } else { 0 }
+  }
+
+  claim sum_to(count, f) == sum_to(min(end, count), g)
+
+  if count > 0 { cut_short(count - 1, f, g, end) }
+}
+
+// A sum can be carried on with some more terms.
+pub proof fn carries_on(f: fn(Int) -> Int, done: Int, more: Int, g: fn(Int) -> Int) {
+  require done >= 0, more >= 0, every i in 0..more { g(i) == f(done + i) }
+  claim sum_to(done + more, f) == sum_to(done, f) + sum_to(more, g)
+
+  if more > 0 { carries_on(f, done, more - 1, g) }
+}

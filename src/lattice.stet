@@ -1,16 +1,16 @@
 // All 64 samples, with a word for each site.
 import parallel
 import ./choices { Choices }
-import ./cube { Point }
+import ./cube { Point, sum_to }
 import ./mixing
 import ./model
 import ./samples
 import ./physics { Chances, Edge, Sample, sample_count }
 import ./plain
 import ./planes { Plane, wrap }
-import ./rows { add_bits, lanes }
+import ./rows { Row, lanes, row }
 import ./sweeps
-import ./tally { Counts, Tally }
+import ./tally { Counts, Tally, line_digits, number_in, plane_digits }
 
 pub type Lattice { pub readonly edge: Edge, planes: List<Plane> }
 
@@ -77,11 +77,11 @@ pub fn Lattice.crystal(self, sample: Sample) -> plain.Crystal {
   plain.Crystal { edge: @edge, is_b }
 }
 
-pub fn Lattice.b_counts(self) -> Counts { @sum_planes(plane => count_b(@planes[plane], @edge)) }
+pub fn Lattice.b_counts(self) -> Counts { @sum_planes(plane => count_b(@planes[plane])) }
 
 // Each sample's energy, in units of the attraction.
 pub fn Lattice.unlike_bonds(self) -> Counts {
-  @sum_planes(plane => count_unlike(@planes[plane], @planes[wrap(plane + 1, @edge)], @edge))
+  @sum_planes(plane => count_unlike(@planes[plane], @planes[wrap(plane + 1, @edge)]))
 }
 
 fn Lattice.sum_planes(self, count: pure fn(Int) -> Counts) -> Counts {
@@ -98,32 +98,121 @@ fn add_counts(edit counts: Counts, more: Counts) {
   for sample in 0..sample_count { counts[sample] += more[sample] }
 }
 
-simd fn count_b(plane: Plane, edge: Edge) -> Counts {
-  var tally = Tally.new()
-  for line in 0..edge {
-    tally.add_line(edge, at => (plane.row(line, at), [0; lanes]))
+simd fn count_b(plane: Plane) -> Counts {
+  claim every sample in 0..64 { result[sample] == plane.b_count(sample) }
+
+  var total = Tally<plane_digits>.new()
+  for line in 0..plane.edge {
+    invariant total.most <= 384 * line
+    invariant every sample in 0..64 {
+      total.total(sample) == sum_to(line, done => plane.b_in_line(done, sample))
+    }
+
+    total.add(b_in_line(plane, line))
   }
 
-  tally.counts()
+  total.counts()
+}
+
+inline fn b_in_line(plane: Plane, line: Int) -> Tally<line_digits> {
+  claim result.most <= 384,
+    every sample in 0..64 { result.total(sample) == plane.b_in_line(line, sample) }
+
+  var total = Tally<line_digits>.new(), at = 0
+  while at < plane.edge {
+    invariant at % lanes == 0, 0 <= at < plane.edge + lanes, total.most * lanes == 3 * at
+    invariant every sample in 0..64 {
+      total.total(sample)
+        == sum_to(min(at, plane.edge), i => Int(has_bit(plane.word(line, i), sample)))
+    }
+
+    (ones, twos) = (plane.row(line, at), [u64(0); lanes])
+    total.add(tally.of_row(ones, twos, plane.edge - at))
+    prove every sample in 0..64 {
+      total.total(sample)
+        == sum_to(min(at + lanes, plane.edge), i => Int(has_bit(plane.word(line, i), sample)))
+    } by {
+      cube.carries_on(
+        i => Int(has_bit(plane.word(line, i), sample)),
+        at,
+        min(plane.edge - at, lanes),
+        k => number_in(ones, twos, k, sample),
+      )
+    }
+
+    at += lanes
+  }
+
+  total
 }
 
 // Counts the three bonds that start at each site of `here`.
-simd fn count_unlike(here: Plane, next: Plane, edge: Edge) -> Counts {
-  var tally = Tally.new()
-  for line in 0..edge {
-    tally.add_line(edge, at => {
-      own = here.row(line, at)
-      x = next.row(line, at)
-      y = here.row(line + 1, at)
-      z = next.row(line + 1, at - 1)
-      var ones = [u64(0); lanes], twos = [u64(0); lanes]
-      for k in 0..lanes {
-        (ones[k], twos[k]) = add_bits(own[k] ^ x[k], own[k] ^ y[k], own[k] ^ z[k])
-      }
-
-      (ones, twos)
-    })
+simd fn count_unlike(here: Plane, next: Plane) -> Counts {
+  require next.edge == here.edge
+  claim every sample in 0..64 {
+    result[sample] == samples.unlike_in_plane(here, next, sample)
   }
 
-  tally.counts()
+  var total = Tally<plane_digits>.new()
+  for line in 0..here.edge {
+    invariant total.most <= 384 * line
+    invariant every sample in 0..64 {
+      total.total(sample) == sum_to(line, done => samples.unlike_in_line(here, next, done, sample))
+    }
+
+    total.add(unlike_in_line(here, next, line))
+  }
+
+  total.counts()
+}
+
+inline fn unlike_in_line(here: Plane, next: Plane, line: Int) -> Tally<line_digits> {
+  proved require next.edge == here.edge
+  claim result.most <= 384,
+    every sample in 0..64 {
+      result.total(sample) == samples.unlike_in_line(here, next, line, sample)
+    }
+
+  var total = Tally<line_digits>.new(), at = 0
+  while at < here.edge {
+    invariant at % lanes == 0, 0 <= at < here.edge + lanes, total.most * lanes == 3 * at
+    invariant every sample in 0..64 {
+      total.total(sample)
+        == sum_to(min(at, here.edge), i => samples.unlike_at(here, next, line, i, sample))
+    }
+
+    (ones, twos) = unlike_in_row(here, next, line, at)
+    total.add(tally.of_row(ones, twos, here.edge - at))
+    prove every sample in 0..64 {
+      total.total(sample)
+        == sum_to(min(at + lanes, here.edge), i => samples.unlike_at(here, next, line, i, sample))
+    } by {
+      cube.carries_on(
+        i => samples.unlike_at(here, next, line, i, sample),
+        at,
+        min(here.edge - at, lanes),
+        k => number_in(ones, twos, k, sample),
+      )
+    }
+
+    at += lanes
+  }
+
+  total
+}
+
+inline fn unlike_in_row(here: Plane, next: Plane, line: Int, at: Int) -> (Row, Row) {
+  proved require next.edge == here.edge
+  claim every sample in 0..64 {
+    every k in 0..min(here.edge - at, lanes) {
+      number_in(result.0, result.1, k, sample)
+        == samples.unlike_at(here, next, line, at + k, sample)
+    }
+  }
+
+  own = here.row(line, at)
+  x = next.row(line, at)
+  y = here.row(line + 1, at)
+  z = next.row(line + 1, at - 1)
+  tally.add_rows(row(k => own[k] ^ x[k]), row(k => own[k] ^ y[k]), row(k => own[k] ^ z[k]))
 }

@@ -196,3 +196,19 @@ pub proof fn planes_hold_every_b(lattice: [Plane], edge: Edge, sample: Int) {
     ),
   )
 }
+
+// The unlike bonds that go from a site along x, along y and down z.
+pub spec fn unlike_at(here: Plane, next: Plane, line: Int, at: Int, sample: Int) -> Int {
+  own = has_bit(here.word(line, at), sample)
+  Int(has_bit(next.word(line, at), sample) != own)
+    + Int(has_bit(here.word(line + 1, at), sample) != own)
+    + Int(has_bit(next.word(line + 1, at - 1), sample) != own)
+}
+
+pub spec fn unlike_in_line(here: Plane, next: Plane, line: Int, sample: Int) -> Int {
+  sum_to(here.edge, at => unlike_at(here, next, line, at, sample))
+}
+
+pub spec fn unlike_in_plane(here: Plane, next: Plane, sample: Int) -> Int {
+  sum_to(here.edge, line => unlike_in_line(here, next, line, sample))
+}

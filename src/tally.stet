@@ -1,4 +1,7 @@
 // Counts the set bits of many words, separately for each of the 64 samples.
+part proofs/tally
+
+import ./cube { sum_to }
 import ./physics { sample_count }
 import ./rows { Row, add_bits, lanes, row }
 
@@ -7,51 +10,185 @@ pub type Counts = [Int; sample_count]
 
 // A lane gets an eighth of the words, and at most 3 from each. These are enough digits for that in
 // a line of 1024, and in a plane of 1024 lines.
-const line_digits = 9
-const plane_digits = 19
+pub const line_digits = 9
+pub const plane_digits = 19
 
 // A binary counter for each sample and lane. `digits[i]` has those that are worth 2^i.
-pub type Tally { digits: [Row; plane_digits] }
+pub type Tally<size> { digits: [Row; size], pub readonly most: ProofOnly<Int> }
+  claim 0 <= @most < 1 << 32,
+    every sample in 0..64 {
+      every k in 0..lanes { value(@digits, size, k, sample) <= @most }
+    }
 
-pub fn Tally.new() -> Tally { Tally { digits: [[0; lanes]; plane_digits] } }
-
-// Adds up a line of numbers from 0 to 3. `numbers` gives the ones and twos of the row at a
-// position, and any lanes that are past the end are ignored.
-pub inline fn Tally.add_line(edit self, size: Int, numbers: fn(Int) -> (Row, Row)) {
-  require size <= 1024
-
-  var line = [[u64(0); lanes]; line_digits]
-  for at in 0..size by lanes {
-    (ones, twos) = numbers(at)
-    is_site = row(k => if at + k < size { u64.max_value() } else { 0 })
-    add(edit line, [row(k => ones[k] & is_site[k]), row(k => twos[k] & is_site[k])])
-  }
-
-  add(edit @digits, line)
+pub spec fn Tally.total<size>(self, sample: Int) -> Int {
+  sum_to(lanes, k => value(@digits, size, k, sample))
 }
 
-inline fn add<long, short>(edit total: [Row; long], more: [Row; short]) {
-  var carry = [u64(0); lanes]
-  for i in 0..short {
-    for k in 0..lanes {
-      (total[i][k], carry[k]) = add_bits(total[i][k], more[i][k], carry[k])
+pub inline fn Tally.new<size>() -> Tally<size> {
+  claim result.most == 0, every sample in 0..64 { result.total(sample) == 0 }
+
+  digits = [[u64(0); lanes]; size]
+  prove every sample in 0..64 {
+    every k in 0..lanes { value(digits, size, k, sample) == 0 }
+  } by {
+    starts_at_zero(digits, size, k, sample)
+  }
+
+  Tally { digits, most: proof_only(0) }
+}
+
+// A row of numbers from 0 to 3. The lanes from `count` on are left out.
+pub inline fn of_row(ones: Row, twos: Row, count: Int) -> Tally<2> {
+  claim result.most == 3,
+    every sample in 0..64 {
+      result.total(sample) == sum_to(min(count, lanes), k => number_in(ones, twos, k, sample))
+    }
+
+  is_site = row(k => if k < count { u64.max_value() } else { 0 })
+  digits = [row(k => ones[k] & is_site[k]), row(k => twos[k] & is_site[k])]
+  prove every sample in 0..64 {
+    every k in 0..lanes {
+      value(digits, 2, k, sample) == if k < count { number_in(ones, twos, k, sample) } else { 0 }
+    }
+  } by {
+    unfold value(digits, 2, k, sample) 3
+  }
+
+  prove every sample in 0..64 {
+    sum_to(lanes, k => value(digits, 2, k, sample))
+      == sum_to(min(count, lanes), k => number_in(ones, twos, k, sample))
+  } by {
+    cube.cut_short(
+      lanes,
+      k => value(digits, 2, k, sample),
+      k => number_in(ones, twos, k, sample),
+      count,
+    )
+  }
+
+  Tally { digits, most: proof_only(3) }
+}
+
+pub spec fn number_in(ones: Row, twos: Row, k: Int, sample: Int) -> Int {
+  Int(has_bit(ones.get(k) else 0, sample)) + 2 * Int(has_bit(twos.get(k) else 0, sample))
+}
+
+// Adds three rows of bits, and returns the ones and the twos.
+pub inline fn add_rows(a: Row, b: Row, c: Row) -> (Row, Row) {
+  claim every sample in 0..64 {
+    every k in 0..lanes {
+      number_in(result.0, result.1, k, sample)
+        == Int(has_bit(a[k], sample)) + Int(has_bit(b[k], sample)) + Int(has_bit(c[k], sample))
     }
   }
 
-  for i in short..long {
-    for k in 0..lanes { (total[i][k], carry[k]) = add_bits(total[i][k], 0, carry[k]) }
+  var ones = a, twos = c
+  add_row(edit ones, b, edit twos)
+  prove every sample in 0..64 {
+    every k in 0..lanes {
+      number_in(ones, twos, k, sample)
+        == Int(has_bit(a[k], sample)) + Int(has_bit(b[k], sample)) + Int(has_bit(c[k], sample))
+    }
+  } by {
+    full_adder(a[k], b[k], c[k], 0, sample)
+  }
+
+  (ones, twos)
+}
+
+// Each caller has to prove that nothing is carried out of the top digit.
+pub inline fn Tally.add<size, short>(edit self, more: Tally<short>) {
+  proved require short <= size < 32, @most + more.most < 1 << size
+  claim @most == old @most + more.most
+  claim every sample in 0..64 {
+    @total(sample) == (old self).total(sample) + more.total(sample)
+  }
+
+  add_digits(edit @digits, more.digits)
+  @most = proof_only(@most + more.most)
+  prove every sample in 0..64 {
+    @total(sample) == (old self).total(sample) + more.total(sample)
+  } by {
+    (before, after) = (old @digits, @digits)
+    cube.added_sums(
+      lanes,
+      k => value(before, size, k, sample),
+      k => value(more.digits, short, k, sample),
+      k => value(after, size, k, sample),
+    )
   }
 }
 
-pub simd fn Tally.counts(self) -> Counts {
+inline fn add_digits<long, short>(edit total: [Row; long], more: [Row; short]) {
+  proved require short <= long
+  claim every sample in 0..64 {
+    every k in 0..lanes {
+      sum = value(old total, long, k, sample) + value(more, short, k, sample)
+      sum >= 1 << long or value(total, long, k, sample) == sum
+    }
+  }
+
+  var carry = [u64(0); lanes]
+  proof adding_starts(total, more, carry)
+  for i in 0..short {
+    invariant has_added(old total, more, total, carry, i)
+
+    spec (before, carried) = (total, carry)
+    add_row(edit total[i], more[i], edit carry)
+    proof adds_a_digit(old total, more, before, total, carried, carry, i)
+  }
+
+  for i in short..long {
+    invariant has_added(old total, more, total, carry, i)
+
+    spec (before, carried) = (total, carry)
+    add_row(edit total[i], [0; lanes], edit carry)
+    proof adds_a_digit(old total, more, before, total, carried, carry, i)
+  }
+
+  proof adding_ends(old total, more, total, carry)
+}
+
+inline fn add_row(edit total: Row, more: Row, edit carry: Row) {
+  claim every k in 0..lanes {
+    (total[k], carry[k]) == add_bits((old total)[k], more[k], (old carry)[k])
+  }
+
+  for k in 0..lanes { (total[k], carry[k]) = add_bits(total[k], more[k], carry[k]) }
+}
+
+pub simd fn Tally.counts<size>(self) -> Counts {
+  proved require size < 32
+  claim every sample in 0..64 { result[sample] == @total(sample) }
+
+  spec digits = @digits
   var counts = [0; sample_count]
-  for words in reverse @digits {
-    for sample in 0..sample_count { counts[sample] *= 2 }
-    for word in words {
-      if word == 0 { continue }
-      for sample in 0..sample_count { counts[sample] += Int((word >> sample) & 1) }
+  for k in 0..lanes {
+    invariant every sample in 0..64 {
+      counts[sample] == sum_to(k, lane => value(digits, size, lane, sample))
+    }
+
+    spec before = counts
+    for i in 0..size {
+      invariant every sample in 0..64 {
+        counts[sample] == before[sample] + value(digits, i, k, sample)
+      }
+
+      word = @digits[i][k]
+      if word != 0 { add_word(edit counts, word, 1 << i) }
     }
   }
 
   counts
+}
+
+// Adds `worth` to the count of each sample whose bit is set.
+inline fn add_word(edit counts: Counts, word: u64, worth: Int) {
+  claim every sample in 0..64 {
+    counts[sample] == (old counts)[sample] + if has_bit(word, sample) { worth } else { 0 }
+  }
+
+  for sample in 0..sample_count {
+    counts[sample] += if (word >> sample) & 1 == 1 { worth } else { 0 }
+  }
 }
