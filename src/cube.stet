@@ -317,3 +317,45 @@ pub proof fn carries_on(f: fn(Int) -> Int, done: Int, more: Int, g: fn(Int) -> I
 
   if more > 0 { carries_on(f, done, more - 1, g) }
 }
+
+pub proof fn added_totals(
+  edge: Edge,
+  f: fn(Point) -> Int,
+  g: fn(Point) -> Int,
+  both: fn(Point) -> Int,
+) {
+  require every site: Point { both(site) == f(site) + g(site) }
+  claim total(edge, both) == total(edge, f) + total(edge, g)
+
+  prove every z in 0..edge {
+    sum_to(edge, y => sum_to(edge, x => both(Point { x, y, z })))
+      == sum_to(edge, y => sum_to(edge, x => f(Point { x, y, z })))
+        + sum_to(edge, y => sum_to(edge, x => g(Point { x, y, z })))
+  } by {
+    prove every y in 0..edge {
+      sum_to(edge, x => both(Point { x, y, z }))
+        == sum_to(edge, x => f(Point { x, y, z })) + sum_to(edge, x => g(Point { x, y, z }))
+    } by {
+      added_sums(
+        edge,
+        x => f(Point { x, y, z }),
+        x => g(Point { x, y, z }),
+        x => both(Point { x, y, z }),
+      )
+    }
+
+    added_sums(
+      edge,
+      y => sum_to(edge, x => f(Point { x, y, z })),
+      y => sum_to(edge, x => g(Point { x, y, z })),
+      y => sum_to(edge, x => both(Point { x, y, z })),
+    )
+  }
+
+  added_sums(
+    edge,
+    z => sum_to(edge, y => sum_to(edge, x => f(Point { x, y, z }))),
+    z => sum_to(edge, y => sum_to(edge, x => g(Point { x, y, z }))),
+    z => sum_to(edge, y => sum_to(edge, x => both(Point { x, y, z }))),
+  )
+}

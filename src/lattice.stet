@@ -13,16 +13,18 @@ import ./sweeps
 import ./tally { Counts, Tally, line_digits, number_in, plane_digits }
 
 pub type Lattice { pub readonly edge: Edge, planes: List<Plane> }
+  claim samples.is_whole(@planes, @edge)
 
 // One sample, as the model sees it.
 pub spec fn Lattice.sample(self, sample: Int) -> plain.Crystal {
   samples.crystal_of(@planes, @edge, sample)
 }
 
-pub spec fn Lattice.is_whole(self) -> Bool { samples.is_whole(@planes, @edge) }
-
 // Gives each sample exactly `b_count` atoms of B, in a random arrangement of its own.
 pub fn Lattice.mixed(edge: Edge, b_count: Int, seed: u64) -> Lattice {
+  claim result.edge == edge,
+    every sample in 0..64 { model.b_count(result.sample(sample)) == b_count }
+
   Lattice { edge, planes: mixing.mixed_planes(edge, b_count, seed) }
 }
 
@@ -33,17 +35,13 @@ pub fn Lattice.sweep(edit self, chances: Chances, choices: Choices, number: Int,
 
 pub fn Lattice.site(self, x: Int, y: Int, z: Int) -> u64 {
   require 0 <= x < @edge, 0 <= y < @edge, 0 <= z < @edge
-  claim if @is_whole() {
-    every sample in 0..64 {
-      has_bit(result, sample) == model.is_b(@sample(sample), Point { x, y, z })
-    }
+  claim every sample in 0..64 {
+    has_bit(result, sample) == model.is_b(@sample(sample), Point { x, y, z })
   }
 
   prove every sample in 0..64 {
-    if @is_whole() {
-      model.is_b(@sample(sample), Point { x, y, z })
-        == samples.holds_b(@planes, @edge, sample, Point { x, y, z })
-    }
+    model.is_b(@sample(sample), Point { x, y, z })
+      == samples.holds_b(@planes, @edge, sample, Point { x, y, z })
   } by {
     samples.crystal_has_the_sites(@planes, @edge, sample, Point { x, y, z })
   }
@@ -52,23 +50,21 @@ pub fn Lattice.site(self, x: Int, y: Int, z: Int) -> u64 {
 }
 
 pub fn Lattice.holds_b(self, sample: Sample, x: Int, y: Int, z: Int) -> Bool {
-  claim if @is_whole() { result == model.is_b(@sample(sample), Point { x, y, z }) }
+  claim result == model.is_b(@sample(sample), Point { x, y, z })
 
   (@site(x, y, z) >> sample) & 1 == 1
 }
 
 // Copies one sample out, for the plain version.
 pub fn Lattice.crystal(self, sample: Sample) -> plain.Crystal {
-  claim if @is_whole() { result == @sample(sample) }
+  claim result == @sample(sample)
 
   edge = @edge
   is_b = List.filled_by(
     edge * edge * edge,
     i => @holds_b(sample, i % edge, i / edge % edge, i / edge / edge),
   )
-  prove every i in 0..is_b.size {
-    if @is_whole() { is_b[i] == @sample(sample).is_b[i] }
-  } by {
+  prove every i in 0..is_b.size { is_b[i] == @sample(sample).is_b[i] } by {
     samples.every_index_has_a_site(i, edge)
     unfold samples.site_with_index(i, edge)
     unfold model.is_b(@sample(sample), samples.site_with_index(i, edge))
@@ -77,25 +73,72 @@ pub fn Lattice.crystal(self, sample: Sample) -> plain.Crystal {
   plain.Crystal { edge: @edge, is_b }
 }
 
-pub fn Lattice.b_counts(self) -> Counts { @sum_planes(plane => count_b(@planes[plane])) }
+pub fn Lattice.b_counts(self) -> Counts {
+  spec planes = @planes
+  claim every sample in 0..64 { result[sample] == model.b_count(@sample(sample)) }
+
+  parts = parallel.filled_by(@edge, plane => count_b(@planes[plane]))
+  prove every sample in 0..64 {
+    sum_of(parts, @edge, sample) == model.b_count(@sample(sample))
+  } by {
+    cube.same_sums(
+      @edge,
+      plane => part_of(parts, plane, sample),
+      plane => samples.b_count(planes, plane, sample),
+    )
+    samples.planes_hold_every_b(planes, @edge, sample)
+  }
+
+  add_up(parts)
+}
 
 // Each sample's energy, in units of the attraction.
 pub fn Lattice.unlike_bonds(self) -> Counts {
-  @sum_planes(plane => count_unlike(@planes[plane], @planes[wrap(plane + 1, @edge)]))
+  spec planes = @planes
+  spec edge = @edge
+  claim every sample in 0..64 { result[sample] == model.energy(@sample(sample)) }
+
+  parts = parallel.filled_by(
+    @edge,
+    plane => count_unlike(@planes[plane], @planes[wrap(plane + 1, @edge)]),
+  )
+  prove every sample in 0..64 { sum_of(parts, edge, sample) == model.energy(@sample(sample)) } by {
+    cube.same_sums(
+      edge,
+      plane => part_of(parts, plane, sample),
+      plane => samples.unlike_count(planes, edge, plane, sample),
+    )
+    samples.planes_hold_every_bond(planes, edge, sample)
+  }
+
+  add_up(parts)
 }
 
-fn Lattice.sum_planes(self, count: pure fn(Int) -> Counts) -> Counts {
-  parallel.fold(
-    @edge,
-    @edge,
-    [0; sample_count],
-    (edit counts, plane) => add_counts(edit counts, count(plane)),
-    (edit counts, take part) => add_counts(edit counts, part),
-  )
+fn add_up(parts: [Counts]) -> Counts {
+  claim every sample in 0..64 { result[sample] == sum_of(parts, parts.size, sample) }
+
+  var counts = [0; sample_count]
+  for done, part in parts {
+    invariant every sample in 0..64 { counts[sample] == sum_of(parts, done, sample) }
+
+    add_counts(edit counts, part)
+  }
+
+  counts
 }
 
 fn add_counts(edit counts: Counts, more: Counts) {
+  claim every sample in 0..64 { counts[sample] == (old counts)[sample] + more[sample] }
+
   for sample in 0..sample_count { counts[sample] += more[sample] }
+}
+
+spec fn sum_of(parts: [Counts], count: Int, sample: Int) -> Int {
+  sum_to(count, i => part_of(parts, i, sample))
+}
+
+spec fn part_of(parts: [Counts], i: Int, sample: Int) -> Int {
+  if parts.get(i) is some(counts) { counts.get(sample) else 0 } else { 0 }
 }
 
 simd fn count_b(plane: Plane) -> Counts {

@@ -212,3 +212,86 @@ pub spec fn unlike_in_line(here: Plane, next: Plane, line: Int, sample: Int) -> 
 pub spec fn unlike_in_plane(here: Plane, next: Plane, sample: Int) -> Int {
   sum_to(here.edge, line => unlike_in_line(here, next, line, sample))
 }
+
+// The unlike bonds that start in one of the lattice's planes.
+pub spec fn unlike_count(lattice: [Plane], edge: Edge, plane: Int, sample: Int) -> Int {
+  here = lattice.get(plane) else return 0
+  next = lattice.get(wrapped(plane + 1, edge)) else return 0
+  unlike_in_plane(here, next, sample)
+}
+
+spec fn unlike_from(crystal: Crystal, plane: Int, line: Int, at: Int) -> Int {
+  model.unlike_from(crystal, site_at(plane, line, at).inside(crystal.edge))
+}
+
+proof fn site_has_its_bonds(
+  lattice: [Plane],
+  edge: Edge,
+  sample: Int,
+  plane: Int,
+  line: Int,
+  at: Int,
+) {
+  require is_whole(lattice, edge), 0 <= sample < 64, 0 <= plane < edge
+  claim unlike_at(lattice[plane], lattice[wrapped(plane + 1, edge)], line, at, sample)
+    == unlike_from(crystal_of(lattice, edge, sample), plane, line, at)
+
+  site = site_at(plane, line, at).inside(edge)
+  cube.move_both(site, site_at(plane, line, at), 1, 0, 0, edge)
+  cube.move_both(site, site_at(plane, line, at), 0, 1, 0, edge)
+  cube.move_both(site, site_at(plane, line, at), 0, 0, -1, edge)
+  word_is_site(lattice, edge, sample, plane, line, at, site)
+  word_is_site(lattice, edge, sample, plane + 1, line, at, site.along(:x, 1))
+  word_is_site(lattice, edge, sample, plane, line + 1, at, site.along(:y, 1))
+  word_is_site(lattice, edge, sample, plane + 1, line + 1, at - 1, site.along(:z, -1))
+}
+
+pub proof fn planes_hold_every_bond(lattice: [Plane], edge: Edge, sample: Int) {
+  spec crystal = crystal_of(lattice, edge, sample)
+
+  require is_whole(lattice, edge), 0 <= sample < 64
+
+  claim sum_to(edge, plane => unlike_count(lattice, edge, plane, sample)) == model.energy(crystal)
+
+  model.energy_by_sites(crystal)
+  cube.total_by_planes(
+    edge,
+    site => model.unlike_from(crystal, site),
+    (plane, line, at) => unlike_from(crystal, plane, line, at),
+    0,
+  )
+  prove every plane in 0..edge {
+    unlike_count(lattice, edge, plane, sample)
+      == sum_to(edge, line => sum_to(edge, at => unlike_from(crystal, plane, line, at)))
+  } by {
+    (here, next) = (lattice[plane], lattice[wrapped(plane + 1, edge)])
+    prove every line in 0..edge {
+      unlike_in_line(here, next, line, sample)
+        == sum_to(edge, at => unlike_from(crystal, plane, line, at))
+    } by {
+      prove every at in 0..edge {
+        unlike_at(here, next, line, at, sample) == unlike_from(crystal, plane, line, at)
+      } by {
+        site_has_its_bonds(lattice, edge, sample, plane, line, at)
+      }
+
+      cube.same_sums(
+        edge,
+        at => unlike_at(here, next, line, at, sample),
+        at => unlike_from(crystal, plane, line, at),
+      )
+    }
+
+    cube.same_sums(
+      edge,
+      line => unlike_in_line(here, next, line, sample),
+      line => sum_to(edge, at => unlike_from(crystal, plane, line, at)),
+    )
+  }
+
+  cube.same_sums(
+    edge,
+    plane => unlike_count(lattice, edge, plane, sample),
+    plane => sum_to(edge, line => sum_to(edge, at => unlike_from(crystal, plane, line, at))),
+  )
+}

@@ -271,3 +271,84 @@ pub proof fn same_offer(
   unfold offered(crystal, a, axis, chances, number)
   unfold offered(crystal, b, axis, chances, number)
 }
+
+// A site's bonds along x, along y and down z.
+pub spec fn unlike_from(crystal: Crystal, site: Point) -> Int {
+  unlike(crystal, site, site.along(:x, 1))
+    + unlike(crystal, site, site.along(:y, 1))
+    + unlike(crystal, site, site.along(:z, -1))
+}
+
+pub proof fn energy_by_sites(crystal: Crystal) {
+  spec edge = crystal.edge
+  claim energy(crystal) == total(edge, site => unlike_from(crystal, site))
+
+  cube.added_totals(
+    edge,
+    site => unlike(crystal, site, site.along(:x, 1)),
+    site => unlike(crystal, site, site.along(:y, 1)),
+    site => unlike(crystal, site, site.along(:x, 1)) + unlike(crystal, site, site.along(:y, 1)),
+  )
+  cube.added_totals(
+    edge,
+    site => unlike(crystal, site, site.along(:x, 1)) + unlike(crystal, site, site.along(:y, 1)),
+    site => unlike(crystal, site, site.along(:z, -1)),
+    site => unlike_from(crystal, site),
+  )
+  axis_is_known(crystal, :x, site => unlike(crystal, site, site.along(:x, 1)))
+  axis_is_known(crystal, :y, site => unlike(crystal, site, site.along(:y, 1)))
+  down_is_up(crystal)
+}
+
+proof fn axis_is_known(crystal: Crystal, axis: Axis, term: fn(Point) -> Int) {
+  require every site: Point { term(site) == unlike(crystal, site, site.along(axis, 1)) }
+  claim total(crystal.edge, term) == unlike_along(crystal, axis)
+
+  cube.one_site_differs(
+    crystal.edge,
+    site => unlike(crystal, site, site.along(axis, 1)),
+    term,
+    Point { x: 0, y: 0, z: 0 },
+    0,
+  )
+}
+
+proof fn down_is_up(crystal: Crystal) {
+  spec edge = crystal.edge
+  claim total(edge, site => unlike(crystal, site, site.along(:z, -1))) == unlike_along(crystal, :z)
+
+  prove every plane in 0..edge {
+    every line in 0..edge {
+      every at in 0..edge {
+        top = Point { x: plane + at, y: line + at, z: at }
+        low = Point { ..top, z: at - 1 }
+        unlike(crystal, top.inside(edge), top.inside(edge).along(:z, -1))
+          == unlike(crystal, low.inside(edge), low.inside(edge).along(:z, 1))
+      }
+    }
+  } by {
+    upper = Point { x: plane + at, y: line + at, z: at }.inside(edge)
+    lower = Point { x: plane + at, y: line + at, z: at - 1 }.inside(edge)
+    same_site(crystal, upper, lower.along(:z, 1))
+    same_site(crystal, lower, upper.along(:z, -1))
+  }
+
+  cube.total_by_planes(
+    edge,
+    site => unlike(crystal, site, site.along(:z, -1)),
+    (plane, line, at) => unlike_below(crystal, plane, line, at),
+    0,
+  )
+  cube.total_by_planes(
+    edge,
+    site => unlike(crystal, site, site.along(:z, 1)),
+    (plane, line, at) => unlike_below(crystal, plane, line, at),
+    -1,
+  )
+  axis_is_known(crystal, :z, site => unlike(crystal, site, site.along(:z, 1)))
+}
+
+spec fn unlike_below(crystal: Crystal, plane: Int, line: Int, at: Int) -> Int {
+  site = Point { x: plane + at, y: line + at, z: at }.inside(crystal.edge)
+  unlike(crystal, site, site.along(:z, -1))
+}
