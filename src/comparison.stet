@@ -1,5 +1,6 @@
 // Checks one sample against the plain version, and times the two.
 import ./choices { Choices }
+import ./course { Course }
 import ./experiment { Experiment }
 import ./physics { Chances, Sample }
 import ./plain { Crystal }
@@ -20,6 +21,9 @@ pub type Comparison {
 // The experiment mustn't have run yet.
 pub fn Comparison.new(experiment: Experiment, sample: Sample) -> Comparison {
   require experiment.sweeps_done == 0
+  claim result.sample == sample,
+    result.replayed == experiment.lattice.sample(sample),
+    result.sweeps_done == 0
 
   crystal = experiment.lattice.crystal(sample)
   Comparison { sample, replayed: crystal, timed: crystal, random_state: experiment.setup.seed }
@@ -28,9 +32,22 @@ pub fn Comparison.new(experiment: Experiment, sample: Sample) -> Comparison {
 // Takes the plain version through the stage that the experiment has just run, and returns whether
 // the two agree on every site.
 pub fn Comparison.follow(edit self, experiment: Experiment, stage: Stage) -> Bool {
+  claim @replayed == experiment.setup.after(old @replayed, @sample, stage, old @sweeps_done)
+  claim @sweeps_done == old @sweeps_done + stage.sweeps, @sample == old @sample
+  claim result == (@replayed == experiment.lattice.sample(@sample))
+
   setup = experiment.setup
   chances = Chances.new(setup.attraction, stage.temperature)
-  for _ in 0..stage.sweeps {
+  spec plan = Course { chances, sample: @sample }
+  for done in 0..stage.sweeps {
+    invariant @sweeps_done == old @sweeps_done + done
+    invariant @replayed == plan.after_sweeps(
+      old @replayed,
+      Choices.new(setup.seed, setup.edge),
+      old @sweeps_done,
+      done,
+    )
+
     replay.sweep(
       edit @replayed,
       chances,

@@ -1,7 +1,11 @@
 // Takes the 64 samples through a schedule's stages, and measures them after each.
 import ./choices { Choices }
+import ./course { Course }
+import ./model
+import ./sweeps { Sharing }
 import ./lattice { Lattice }
 import ./physics { Attraction, Chances, Edge, Kelvin, sample_count }
+import ./plain { Crystal }
 import ./schedule { Stage }
 
 // Clumping means nothing without some of each ingredient.
@@ -10,17 +14,35 @@ pub data Setup { edge: Edge, b_count: Int, attraction: Attraction, seed: u64 }
 
 pub fn Setup.site_count(self) -> Int { @edge * @edge * @edge }
 
+// What the model makes of one sample in a stage.
+pub spec fn Setup.after(
+  self,
+  crystal: Crystal,
+  sample: Int,
+  stage: Stage,
+  sweeps_done: Int,
+) -> Crystal {
+  plan = Course { chances: Chances.new(@attraction, stage.temperature), sample }
+  plan.after_sweeps(crystal, Choices.new(@seed, @edge), sweeps_done, stage.sweeps)
+}
+
 pub type Experiment {
   pub readonly setup: Setup,
   pub readonly lattice: Lattice,
   pub readonly sweeps_done: Int,
 }
+  claim @lattice.edge == @setup.edge
 
 // Clumping is the share of a random mix's unlike bonds that a sample has got rid of (Warren and
 // Cowley's parameter). It's 0 for a random mix, and approaches 1 as the ingredients separate.
 pub data Reading { temperature: Kelvin, clumping: List<F64> } where clumping.size == sample_count
 
 pub fn Experiment.new(setup: Setup) -> Experiment {
+  claim result.setup == setup, result.sweeps_done == 0
+  claim every sample in 0..64 {
+    model.b_count(result.lattice.sample(sample)) == setup.b_count
+  }
+
   Experiment {
     setup,
     lattice: Lattice.mixed(setup.edge, setup.b_count, setup.seed),
@@ -28,14 +50,42 @@ pub fn Experiment.new(setup: Setup) -> Experiment {
   }
 }
 
-pub fn Experiment.run(edit self, stage: Stage) {
+pub fn Experiment.run(edit self, stage: Stage, sharing: Sharing = Sharing {}) {
+  spec before = old @lattice
+  claim @setup == old @setup, @sweeps_done == old @sweeps_done + stage.sweeps
+
+  // Every sample keeps exactly its number of each ingredient.
+  claim if sharing.is_proved(@setup.edge) {
+    every sample in 0..64 {
+      model.b_count(@lattice.sample(sample)) == model.b_count(before.sample(sample))
+    }
+  }
+
+  // At zero temperature, no sample's energy rises. With no attraction, there's no energy to raise.
+  claim if sharing.is_proved(@setup.edge) and stage.temperature == 0 and @setup.attraction > 0 {
+    every sample in 0..64 {
+      model.energy(@lattice.sample(sample)) <= model.energy(before.sample(sample))
+    }
+  }
+
+  // Every sample goes as the model does, and so as the plain version does (`Comparison.follow`).
+  claim if sharing.is_proved(@setup.edge) {
+    every sample in 0..64 {
+      @lattice.sample(sample)
+        == @setup.after(before.sample(sample), sample, stage, old @sweeps_done)
+    }
+  }
+
   chances = Chances.new(@setup.attraction, stage.temperature)
   choices = Choices.new(@setup.seed, @setup.edge)
-  @lattice.sweep(chances, choices, @sweeps_done, stage.sweeps)
+  @lattice.sweep(chances, choices, @sweeps_done, stage.sweeps, sharing)
   @sweeps_done += stage.sweeps
 }
 
 pub fn Experiment.measure(self, temperature: Kelvin) -> Reading {
+  // No reading is given unless this holds, however the sweeps were shared.
+  claim every sample in 0..64 { model.b_count(@lattice.sample(sample)) == @setup.b_count }
+
   if @lattice.b_counts() != [@setup.b_count; sample_count] {
     panic("a sample gained or lost atoms")
   }

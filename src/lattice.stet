@@ -9,7 +9,8 @@ import ./physics { Chances, Edge, Sample, sample_count }
 import ./plain
 import ./planes { Plane, wrap }
 import ./rows { Row, lanes, row }
-import ./sweeps
+import ./course { Course }
+import ./sweeps { Sharing }
 import ./tally { Counts, Tally, line_digits, number_in, plane_digits }
 
 pub type Lattice { pub readonly edge: Edge, planes: List<Plane> }
@@ -29,8 +30,27 @@ pub fn Lattice.mixed(edge: Edge, b_count: Int, seed: u64) -> Lattice {
 }
 
 // Offers a swap across every bond of every sample, `count` times. `number` counts earlier sweeps.
-pub fn Lattice.sweep(edit self, chances: Chances, choices: Choices, number: Int, count: Int = 1) {
-  sweeps.run(edit @planes, chances, choices, number, count)
+pub fn Lattice.sweep(
+  edit self,
+  chances: Chances,
+  choices: Choices,
+  number: Int,
+  count: Int = 1,
+  sharing: Sharing = Sharing {},
+) {
+  claim @edge == old @edge
+  claim if sharing.is_proved(@edge) {
+    every sample in 0..64 {
+      @sample(sample) == Course { chances, sample }.after_sweeps(
+        (old self).sample(sample),
+        choices,
+        number,
+        count,
+      )
+    }
+  }
+
+  sweeps.run(edit @planes, chances, choices, number, count, sharing)
 }
 
 pub fn Lattice.site(self, x: Int, y: Int, z: Int) -> u64 {

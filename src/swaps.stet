@@ -28,9 +28,15 @@ pub spec fn Offers.sites(self, k: Int) -> Sites {
   Sites {
     first: @first[k],
     second: @second[k],
-    around_first: lane(@around_first, k),
-    around_second: lane(@around_second, k),
+    around_first: five_in_lane(@around_first, k),
+    around_second: five_in_lane(@around_second, k),
   }
+}
+
+spec fn five_in_lane(five: [Row; 5], k: Int) -> [u64; 5] {
+  require 0 <= k < lanes
+
+  [five[0][k], five[1][k], five[2][k], five[3][k], five[4][k]]
 }
 
 pub spec fn Sites.steps(self, sample: Int) -> Int {

@@ -23,6 +23,12 @@ type Round = Int where 0 < it <= 1 << 30
 pub type Pace = cores | scripted(List<Move>)
 pub type Move = start | finish(u8)
 
+// Whether the claims about sweeps apply. Stet has no claims about `parallel.work_through`, so where
+// cores share a lattice, they're proved of `Agenda.act_out` in its place, for every script.
+pub spec fn Sharing.is_proved(self, edge: Edge) -> Bool {
+  slabs.count(edge) == 1 or @pace is :scripted(_)
+}
+
 // Makes `count` sweeps, of which the first is numbered `first`.
 pub fn run(
   edit lattice: List<Plane>,
@@ -38,9 +44,7 @@ pub fn run(
     samples.is_whole(lattice, size)
   }
 
-  claim if 3 <= size <= 1024
-      and (size < 16 or sharing.pace is :scripted(_))
-      and samples.is_whole(old lattice, size) {
+  claim if 3 <= size <= 1024 and sharing.is_proved(size) and samples.is_whole(old lattice, size) {
     every sample in 0..64 {
       samples.crystal_of(lattice, size, sample) == Course { chances, sample }.after_sweeps(
         samples.crystal_of(old lattice, size, sample),
