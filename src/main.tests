@@ -1,5 +1,10 @@
 // These tests run the real main on a simulated machine.
 import server/scenarios { CommandResult, read_file, read_file_bytes, run_command, write_file }
+import ./choices { Choices }
+import ./lattice { Lattice }
+import ./physics { Chances }
+import ./plain { Crystal, Site }
+import ./replay
 
 fn with_tool(scene: fn()) { scenarios.run(main, autostart: false, scene) }
 
@@ -76,5 +81,52 @@ test "--out never replaces an earlier run" with scenarios {
     run = run_command("--size 3 --schedule 0@1 --out earlier")
     expect run.exit_code == 1 and run.stdout == "" and run.stderr.contains("exists")
     expect read_file("earlier/clumping.csv") == "hours of work\n"
+  })
+}
+
+// One sample of `--size 4 --fraction 0.25 --seed 9 --schedule 400@2,150@1`, in the plain version,
+// after each stage.
+fn plain_stages(sample: Sample) -> [Crystal; 2] {
+  var crystal = Lattice.mixed(4, 16, 9).crystal(sample)
+  for sweep in 0..2 {
+    replay.sweep(edit crystal, Chances.new(12, 400), Choices.new(9, 4), sweep, sample)
+  }
+
+  warm = crystal
+  replay.sweep(edit crystal, Chances.new(12, 150), Choices.new(9, 4), 2, sample)
+  [warm, crystal]
+}
+
+fn drawn_line(crystal: Crystal, y: Int) -> Text {
+  var line = "│"
+  for x in 0..4 {
+    upper = crystal.holds_b(Site { x, y, z: 0 })
+    lower = crystal.holds_b(Site { x, y: y + 1, z: 0 })
+    line.add([" ", "▄", "▀", "█"][2 * Int(upper) + Int(lower)])
+  }
+
+  line + "│"
+}
+
+test "each column of the CSV, and each slice, is its own sample's at its own stage" with scenarios {
+  with_tool(() => {
+    run = run_command(
+      "--size 4 --fraction 0.25 --seed 9 --schedule 400@2,150@1 --sample 41 --out a"
+    )
+    rows = (read_file("a/clumping.csv") else "").lines()[1..]
+      .map(line => line.split(',').map(cell => cell.to_float()))
+
+    // A random mix of 16 B and 48 A has this many unlike bonds, among its 192.
+    mixed = 192.0 * 2.0 * 16.0 * 48.0 / (64.0 * 63.0)
+    for sample in 0..64 {
+      for stage, crystal in plain_stages(sample) {
+        expect rows[stage][5 + sample] is some(found)
+          and (found - (1.0 - F64(crystal.unlike_bonds()) / mixed)).abs() < 1e-8
+      }
+    }
+
+    stages = plain_stages(41)
+    expect run.stdout.lines().filter(line => line.starts_with("│")).join("\n")
+      == [0, 2].map(y => drawn_line(stages[0], y).pad_end(16) + drawn_line(stages[1], y)).join("\n")
   })
 }

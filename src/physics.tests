@@ -15,3 +15,16 @@ test "a steeper climb is never likelier" (attraction: Attraction, temperature: K
   uphill = Chances.new(attraction, temperature).uphill
   expect uphill[0] <= even_chance and uphill.reversed().is_sorted()
 }
+
+// Boltzmann's distribution follows if each swap is exp(-rise / kT) times as likely as its reverse.
+// The limit is the rounding of a chance, and a little for the floats.
+test "a swap and its reverse are in Boltzmann's ratio" {
+  attraction: Attraction = each(0.001, 1, 12, 150)
+  temperature: Kelvin = each(0.001, 4.2, 77, 300, 1_000_000)
+  joules = F64(attraction.units) * 1e-6 * 1.602_176_634e-19
+  kt = F64(temperature.units) * 1e-3 * 1.380_649e-23
+  for i, up in Chances.new(attraction, temperature).uphill {
+    down = F64((1 << 32) - Int(up))
+    expect (F64(up) - down * (-2.0 * F64(i + 1) * joules / kt).exp()).abs() < 2.5
+  }
+}
