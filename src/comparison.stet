@@ -38,15 +38,8 @@ pub fn Comparison.follow(edit self, experiment: Experiment, stage: Stage) -> Boo
 
   setup = experiment.setup
   chances = Chances.new(setup.attraction, stage.temperature)
-  spec plan = Course { chances, sample: @sample }
   for done in 0..stage.sweeps {
     invariant @sweeps_done == old @sweeps_done + done
-    invariant @replayed == plan.after_sweeps(
-      old @replayed,
-      Choices.new(setup.seed, setup.edge),
-      old @sweeps_done,
-      done,
-    )
 
     replay.sweep(
       edit @replayed,

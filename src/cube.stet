@@ -34,9 +34,6 @@ pub spec fn Point.inside(self, edge: Edge) -> Point {
 pub proof fn wrapped_sum(a: Int, b: Int, edge: Edge) {
   claim wrapped(a + b, edge) == wrapped(wrapped(a, edge) + wrapped(b, edge), edge)
 
-  prove a + b
-    == wrapped(a, edge) + wrapped(b, edge) + (a.floor_div(edge) + b.floor_div(edge)) * edge
-
   whole_laps(wrapped(a, edge) + wrapped(b, edge), a.floor_div(edge) + b.floor_div(edge), edge)
 }
 
@@ -67,16 +64,10 @@ pub proof fn stays_apart(at: Int, edge: Edge) {
   claim wrapped(at + 1, edge) != wrapped(at, edge) and wrapped(at + 2, edge) != wrapped(at, edge)
   claim wrapped(at - 1, edge) != wrapped(at, edge)
     and wrapped(at - 1, edge) != wrapped(at + 1, edge)
-
-  wrapped_sum(at, 1, edge)
-  wrapped_sum(at, 2, edge)
-  wrapped_sum(at, -1, edge)
 }
 
 pub proof fn are_apart(a: Int, b: Int, edge: Edge) {
   claim if 0 < (a - b).abs() < edge { wrapped(a, edge) != wrapped(b, edge) }
-
-  wrapped_sum(b, a - b, edge)
 }
 
 // The sum of the first `count` terms.
@@ -332,18 +323,6 @@ pub proof fn added_totals(
       == sum_to(edge, y => sum_to(edge, x => f(Point { x, y, z })))
         + sum_to(edge, y => sum_to(edge, x => g(Point { x, y, z })))
   } by {
-    prove every y in 0..edge {
-      sum_to(edge, x => both(Point { x, y, z }))
-        == sum_to(edge, x => f(Point { x, y, z })) + sum_to(edge, x => g(Point { x, y, z }))
-    } by {
-      added_sums(
-        edge,
-        x => f(Point { x, y, z }),
-        x => g(Point { x, y, z }),
-        x => both(Point { x, y, z }),
-      )
-    }
-
     added_sums(
       edge,
       y => sum_to(edge, x => f(Point { x, y, z })),

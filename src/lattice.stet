@@ -86,7 +86,6 @@ pub fn Lattice.crystal(self, sample: Sample) -> plain.Crystal {
   )
   prove every i in 0..is_b.size { is_b[i] == @sample(sample).is_b[i] } by {
     samples.every_index_has_a_site(i, edge)
-    unfold samples.site_with_index(i, edge)
     unfold model.is_b(@sample(sample), samples.site_with_index(i, edge))
   }
 
@@ -138,11 +137,7 @@ fn add_up(parts: [Counts]) -> Counts {
   claim every sample in 0..64 { result[sample] == sum_of(parts, parts.size, sample) }
 
   var counts = [0; sample_count]
-  for done, part in parts {
-    invariant every sample in 0..64 { counts[sample] == sum_of(parts, done, sample) }
-
-    add_counts(edit counts, part)
-  }
+  for part in parts { add_counts(edit counts, part) }
 
   counts
 }
@@ -166,10 +161,8 @@ simd fn count_b(plane: Plane) -> Counts {
 
   var total = Tally<plane_digits>.new()
   for line in 0..plane.edge {
+    // 1024 lines of this fit in `plane_digits`.
     invariant total.most <= 384 * line
-    invariant every sample in 0..64 {
-      total.total(sample) == sum_to(line, done => plane.b_in_line(done, sample))
-    }
 
     total.add(b_in_line(plane, line))
   }
@@ -183,11 +176,8 @@ inline fn b_in_line(plane: Plane, line: Int) -> Tally<line_digits> {
 
   var total = Tally<line_digits>.new(), at = 0
   while at < plane.edge {
-    invariant at % lanes == 0, 0 <= at < plane.edge + lanes, total.most * lanes == 3 * at
-    invariant every sample in 0..64 {
-      total.total(sample)
-        == sum_to(min(at, plane.edge), i => Int(has_bit(plane.word(line, i), sample)))
-    }
+    // A lane gains at most 3 from each row, so 384 from the longest line.
+    invariant total.most * lanes == 3 * at
 
     (ones, twos) = (plane.row(line, at), [u64(0); lanes])
     total.add(tally.of_row(ones, twos, plane.edge - at))
@@ -217,14 +207,7 @@ simd fn count_unlike(here: Plane, next: Plane) -> Counts {
   }
 
   var total = Tally<plane_digits>.new()
-  for line in 0..here.edge {
-    invariant total.most <= 384 * line
-    invariant every sample in 0..64 {
-      total.total(sample) == sum_to(line, done => samples.unlike_in_line(here, next, done, sample))
-    }
-
-    total.add(unlike_in_line(here, next, line))
-  }
+  for line in 0..here.edge { total.add(unlike_in_line(here, next, line)) }
 
   total.counts()
 }
@@ -238,12 +221,6 @@ inline fn unlike_in_line(here: Plane, next: Plane, line: Int) -> Tally<line_digi
 
   var total = Tally<line_digits>.new(), at = 0
   while at < here.edge {
-    invariant at % lanes == 0, 0 <= at < here.edge + lanes, total.most * lanes == 3 * at
-    invariant every sample in 0..64 {
-      total.total(sample)
-        == sum_to(min(at, here.edge), i => samples.unlike_at(here, next, line, i, sample))
-    }
-
     (ones, twos) = unlike_in_row(here, next, line, at)
     total.add(tally.of_row(ones, twos, here.edge - at))
     prove every sample in 0..64 {

@@ -28,6 +28,7 @@ pub fn mixed_planes(edge: Edge, b_count: Int, seed: u64) -> List<Plane> {
   // A dealer has to take the sites in order. So they go through the planes in single file, with
   // dealer i on plane `rear + i`.
   for rear in 1 - dealer_count..edge {
+    // What each sample has been dealt, and what its dealer has left, make up `b_count`.
     invariant are_dealing(dealers, lattice, edge, b_count, rear)
 
     spec (old_dealers, old_lattice) = (dealers, lattice)

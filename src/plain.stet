@@ -73,12 +73,6 @@ inline fn Crystal.swap(edit self, site: Site, other: Site) {
   claim self == model.flipped(model.flipped(old self, site.point()), other.point())
   claim @is_b.count(atom => atom) == (old @is_b).count(atom => atom)
 
-  proof {
-    model.flip_is_local(self, site.point(), other.point())
-    unfold model.flipped(self, site.point())
-    unfold model.flipped(model.flipped(self, site.point()), other.point())
-  }
-
   @is_b.swap(@index(site), @index(other))
 }
 

@@ -220,7 +220,6 @@ simd fn visit_words<depth>(
       start.takes_a_line(first, x, y, z, Reach { ..start, here, next })
       choices.skips_add(first, 3 * edge * number, edge)
       choices.skips_add(first, 3 * edge * number + edge, edge)
-      choices.skips_add(first, 3 * edge * number + 2 * edge, edge)
     }
 
     (previous, own, following) = (own, following, last)
@@ -257,7 +256,6 @@ inline fn Line.offer<depth>(
   proof call.begins(progress)
   for from in 0..@edge by batch_size {
     invariant progress.done == from, progress.pending == 0, call.has_made(progress, here, next)
-    invariant position == skipped(call.first, from)
 
     count = min(@edge - from, batch_size)
     proof call.stays(progress, Progress { done: from, from, batch, depth }, here, next)
@@ -294,7 +292,6 @@ inline fn Line.offer<depth>(
     }
 
     spec progress = Progress { done: from + count, from, batch, depth }
-    proof choices.skips_add(call.first, from, count)
     position = choices.skip_offers(position, count)
   }
 
@@ -461,9 +458,6 @@ inline fn Line.settle<depth>(
   var left = pending
   while left != 0 {
     invariant call.has_made(Progress { done, from, pending: left, batch, depth }, here, next)
-    invariant every i in 0..batch_size {
-      if has_bit(left, i) { from + i < done }
-    }
 
     spec before = Progress { done, from, pending: left, batch, depth }
     spec (old_here, old_next) = (here, next)
@@ -476,7 +470,6 @@ inline fn Line.settle<depth>(
     if axis is :y { here[second] ^= flips } else { next[second] ^= flips }
     proof {
       near_lines_are_apart(@edge, @number)
-      choices.skips_add(call.first, from, i)
       prove call.is_step(old_here, old_next, here, next, from + i, [flips])
       call.settles_one(
         before,

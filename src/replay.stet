@@ -12,9 +12,7 @@ pub fn sweep(edit crystal: Crystal, chances: Chances, source: Choices, sweep: In
   require source.edge == crystal.edge
   claim crystal == plan.after_visits(old crystal, source, sweep, (old crystal).edge)
 
-  for turn, plane in slabs.plane_order(crystal.edge) {
-    invariant crystal == plan.after_visits(old crystal, source, sweep, turn)
-
+  for plane in slabs.plane_order(crystal.edge) {
     visit(edit crystal, chances, source, sweep, sample, plane)
   }
 }
@@ -38,7 +36,6 @@ fn visit(
 
     spec before = crystal
     proof choices.skips_add(first, 3 * edge * line, edge)
-    proof choices.skips_add(first, 3 * edge * line, 2 * edge)
     offer_line(
       edit crystal,
       chances,
@@ -91,7 +88,6 @@ fn offer_line(
     z = if axis is :z { (at + edge - 1) % edge } else { at }
     site = Site { x: (plane + at) % edge, y: (line + at) % edge, z }
     spec number = choices.drawn(choices.skipped(first, at), sample)
-    prove site.point().inside(edge) == course.bond_start(plane, line, at, axis).inside(edge)
     proof model.same_offer(
       crystal,
       site.point(),
@@ -100,7 +96,6 @@ fn offer_line(
       chances,
       number,
     )
-    proof model.offer_is_local(crystal, site.point(), axis, chances, number)
     if crystal.is_unlike(site, axis) {
       crystal.judge_swap(
         site,

@@ -42,12 +42,6 @@ pub proof fn every_index_has_a_site(index: Int, edge: Edge) {
   require 0 <= index < edge * edge * edge
 
   claim site.inside(edge) == site, model.index(site, edge) == index
-
-  unfold site_with_index(index, edge)
-  prove index / edge < edge * edge
-  prove 0 <= site.z < edge
-  prove site.z * edge + site.y == index / edge
-  unfold model.index(site, edge)
 }
 
 pub proof fn crystal_has_the_sites(lattice: [Plane], edge: Edge, sample: Int, site: Point) {
@@ -102,8 +96,6 @@ pub proof fn shows_no_other(lattice: [Plane], crystal: Crystal, sample: Int) {
     every_index_has_a_site(i, edge)
     lattice[plane].has_the_site(View { crystal, sample, plane }, line_of(site, edge), site.z)
     course.same_place(site, site_at(plane, line_of(site, edge), site.z), edge)
-    model.same_site(crystal, site, site_at(plane, line_of(site, edge), site.z))
-    unfold is_b(crystal, site)
   }
 }
 

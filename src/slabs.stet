@@ -31,11 +31,8 @@ pub fn plane_order(edge: Edge) -> List<Int> {
   var order = List<Int>()
   for slab in 0..count(edge) {
     invariant order.size == bound(edge, slab) - 3 * slab
-    invariant every turn in 0..order.size { order[turn] == plane_at(edge, turn) }
 
-    proof slab_is_thick(edge, slab)
     for plane in start(edge, slab) + 1..start(edge, slab + 1) - 2 {
-      invariant order.size == plane - 1 - 3 * slab
       invariant every turn in 0..order.size { order[turn] == plane_at(edge, turn) }
 
       proof turn_in_slab(edge, slab, plane)

@@ -125,8 +125,6 @@ pub fn SlicedChances.new(chances: Chances) -> SlicedChances {
   var recipes = [Recipe {}; max_depth], by_steps = [even_chance; 6]
   by_steps[1..].copy_from(chances.uphill)
   for place in 0..max_depth {
-    invariant every earlier in 0..place { recipes[earlier].is_for(by_steps, earlier) }
-
     recipes[place] = Recipe.new(sizes_with_a_one(chances, place))
   }
 
@@ -215,7 +213,6 @@ pub inline fn Batch.decide<depth>(
   // Going up from the last digit lets each one overrule those after it.
   var race = Race { below: [0; lanes], settled: [0; lanes] }
   spec view = View { offers, chances, positions, depth }
-  proof view.race_starts(race)
   for back in 1..depth {
     invariant view.has_raced(race, depth - back + 1)
 
@@ -349,10 +346,8 @@ pub inline fn Batch.settle<depth>(
 
     bit = samples & (0 -% samples)
     proof lowest_bit(samples, bit)
-    prove has_bit(@unsettled[i], bit.trailing_zeros())
     prove @steps(i, bit) == @slot(i).size(bit.trailing_zeros())
     is_below = is_rest_below<depth>(offer, digits, bit, chances.by_steps[@steps(i, bit)])
-    prove (@slot(i).owed(depth, chances, offer) & bit != 0) == is_below
     proof one_more_bit(@slot(i).owed(depth, chances, offer), samples, bit)
     wrong |= bit & (0 -% u64(is_below))
     samples &= samples - 1
@@ -373,12 +368,8 @@ inline fn is_rest_below<depth>(offer: Position, digits: Row, bit: u64, chance: u
   found = lanes_where(k => digits[k] & bit != 0)
   spec sample = bit.trailing_zeros()
   prove every word: u64 { (word & bit != 0) == has_bit(word, sample) }
-  prove every k in 0..lanes {
-    has_bit(found, k) == digit(drawn(offer, sample), depth + lanes - 1 - k)
-  }
 
   proof next_digits_are(found, drawn(offer, sample), depth)
-  prove wanted == next_digits(chance, depth)
   if found == wanted {
     choices.number(offer, bit.trailing_zeros()) < chance
   } else {

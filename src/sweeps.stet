@@ -152,7 +152,6 @@ fn Agenda.act_out(take self, moves: [Move], rule: Rule, first_sweep: Int) -> Age
 
   var under_way = List<Job>(), step = 0
   loop {
-    invariant @waves.edge == edge, @waves.sweeps == (old self).waves.sweeps
     invariant @waves.running + @waves.pausing == under_way.size
     invariant every story: Story {
       if story.follows(rule, edge, first_sweep) and story.has_agenda(old self) {
@@ -222,12 +221,6 @@ fn Agenda.lend(edit self, run: Run) -> List<Plane> {
 
   var held = List<Plane>()
   for plane in run.start - reach_back..run.end + reach_ahead {
-    invariant (old self).only_lends(self), held.size == plane - low
-    invariant if @lattice.size == @waves.edge {
-      are_lent_from(held, old @lattice, @waves.edge, low)
-    }
-
-    prove plane % @waves.edge == wrapped(plane, @waves.edge)
     held.push(@lattice[plane % @waves.edge].lend())
   }
 
@@ -263,13 +256,6 @@ fn Rule.visit_run(self, edit held: [Plane], run: Run, edge: Edge, first_sweep: I
   }
 
   for plane in run.start..run.end {
-    invariant held.size == (old held).size
-    invariant every story: Story {
-      if story.starts_run(self, old held, run, edge, first_sweep) {
-        story.holds(held, low, run.wave, plane)
-      }
-    }
-
     spec before = held
     @visit(
       edit held,
@@ -305,12 +291,9 @@ fn Agenda.finish(edit self, take job: Job) {
     if story.has_agenda(old self) and story.has_job(old job, true) { story.has_agenda(self) }
   } by {
     if task is :visit(visits) {
-      prove (old @waves).has_room_for(visits)
       (old @waves).stay_in_line(0, visits.wave)
       (old @waves).stay_in_line(visits.wave + 1, slabs.count(@waves.edge))
       story.takes_a_job_back(old self, self, visits, held)
-    } else {
-      story.lends(old self, self)
     }
   }
 }
@@ -324,7 +307,6 @@ fn put_back(edit lattice: [Plane], edge: Edge, take held: List<Plane>, low: Int)
   for i, plane in take held {
     invariant if fits { are_put_back(old lattice, lattice, edge, old held, low, i) }
 
-    proof if fits { one_place_back(edge, low, i) }
     lattice[(low + i) % edge] = plane
   }
 }

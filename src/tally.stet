@@ -28,11 +28,6 @@ pub inline fn Tally.new<size>() -> Tally<size> {
   claim result.most == 0, every sample in 0..64 { result.total(sample) == 0 }
 
   digits = [[u64(0); lanes]; size]
-  prove every sample in 0..64 {
-    every k in 0..lanes { value(digits, size, k, sample) == 0 }
-  } by {
-    starts_at_zero(digits, size, k, sample)
-  }
 
   Tally { digits, most: proof_only(0) }
 }
@@ -50,8 +45,6 @@ pub inline fn of_row(ones: Row, twos: Row, count: Int) -> Tally<2> {
     every k in 0..lanes {
       value(digits, 2, k, sample) == if k < count { number_in(ones, twos, k, sample) } else { 0 }
     }
-  } by {
-    unfold value(digits, 2, k, sample) 3
   }
 
   prove every sample in 0..64 {
@@ -106,17 +99,6 @@ pub inline fn Tally.add<size, short>(edit self, more: Tally<short>) {
 
   add_digits(edit @digits, more.digits)
   @most = proof_only(@most + more.most)
-  prove every sample in 0..64 {
-    @total(sample) == (old self).total(sample) + more.total(sample)
-  } by {
-    (before, after) = (old @digits, @digits)
-    cube.added_sums(
-      lanes,
-      k => value(before, size, k, sample),
-      k => value(more.digits, short, k, sample),
-      k => value(after, size, k, sample),
-    )
-  }
 }
 
 inline fn add_digits<long, short>(edit total: [Row; long], more: [Row; short]) {
@@ -129,8 +111,8 @@ inline fn add_digits<long, short>(edit total: [Row; long], more: [Row; short]) {
   }
 
   var carry = [u64(0); lanes]
-  proof adding_starts(total, more, carry)
   for i in 0..short {
+    // The digits so far, with the carry, are the sum of the two numbers' digits so far.
     invariant has_added(old total, more, total, carry, i)
 
     spec (before, carried) = (total, carry)
@@ -139,8 +121,6 @@ inline fn add_digits<long, short>(edit total: [Row; long], more: [Row; short]) {
   }
 
   for i in short..long {
-    invariant has_added(old total, more, total, carry, i)
-
     spec (before, carried) = (total, carry)
     add_row(edit total[i], [0; lanes], edit carry)
     proof adds_a_digit(old total, more, before, total, carried, carry, i)

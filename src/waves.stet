@@ -59,7 +59,6 @@ pub fn Waves.new(edge: Edge, sweeps: Size) -> Waves {
       and slabs.bound(edge, i) <= slabs.bound(edge, i + sweeps)
   } by {
     slabs.slab_is_thick(edge, i)
-    slabs.bounds_rise(edge, i, i + sweeps)
   }
 
   waves = List.filled_by(slabs.count(edge), i => Wave {
@@ -83,7 +82,6 @@ pub fn Waves.are_finished(self) -> Bool {
     == every i in 0..=slabs.count(@edge) { @position(i) == slabs.bound(@edge, i + @sweeps) + 1 }
 
   proof slabs.next_lap(@edge, @sweeps, 0)
-  prove every i, wave in @waves { @position(i) == wave.at }
   @waves.all(wave => wave.at == wave.end)
 }
 

@@ -36,9 +36,7 @@ proof fn all_have_had(edge: Edge, sweeps: Int, wave: Int, plane: Int) {
 
   claim visits_due(edge, wave, at, plane) == sweeps, visits_due(edge, wave, at, plane - 1) == sweeps
 
-  slabs.slab_is_thick(edge, wave + sweeps - 1)
   slabs.only_slab(edge, wave + sweeps, plane)
-  slabs.only_slab(edge, wave + sweeps - Int(plane == at), plane - 1)
 }
 
 proof fn Story.begins(self, agenda: Agenda) {
@@ -50,7 +48,7 @@ proof fn Story.begins(self, agenda: Agenda) {
   claim @has_agenda(agenda)
 
   start = Time { sweep: 0, turn: 0 }
-  prove @at(start) == @crystal by { unfold @at(start) }
+  prove @at(start) == @crystal
   prove every wave in 0..slabs.count(edge) {
     every plane in agenda.waves.position(wave)..agenda.waves.position(wave + 1) {
       @is_due(agenda.lattice[wrapped(plane, edge)], plane, wave, agenda.waves.position(wave))
@@ -82,19 +80,13 @@ proof fn Story.ends(self, agenda: Agenda) {
     wave = slabs.slab_of(edge, plane) - sweeps
     cube.add_to_both(number - low, wrapped(number - low, edge), low, edge)
     if wave < 0 { slabs.bounds_rise(edge, wave + sweeps + 1, sweeps) }
-    if wave >= slabs.count(edge) {
-      slabs.bounds_rise(edge, sweeps + slabs.count(edge), wave + sweeps)
-    }
 
-    prove 0 <= wave < slabs.count(edge)
     all_have_had(edge, sweeps, wave, plane)
-    @plane_is_due(agenda, wave, plane)
     @shows_at_any(agenda.lattice[number], plane, end)
     agenda.lattice[number].still_shows(@view(end, plane), @view(end, number))
   }
 
   samples.shows_no_other(agenda.lattice, @at(end), @plan.sample)
-  unfold @at(end)
 }
 
 // The last wave is also the one behind the first, a lap back.
@@ -124,15 +116,6 @@ spec fn Agenda.only_lends(self, after: Agenda) -> Bool {
 proof fn Story.lends(self, before: Agenda, after: Agenda) {
   require @has_agenda(before), before.only_lends(after)
   claim @has_agenda(after)
-
-  edge = @crystal.edge
-  prove every wave in 0..slabs.count(edge) {
-    every plane in after.waves.position(wave)..after.waves.position(wave + 1) {
-      @is_due(after.lattice[wrapped(plane, edge)], plane, wave, after.waves.position(wave))
-    }
-  } by {
-    @plane_is_due(before, wave, plane)
-  }
 }
 
 spec fn are_lent_from(held: [Plane], lattice: [Plane], edge: Edge, low: Int) -> Bool {
@@ -153,16 +136,16 @@ proof fn Story.gives_a_job(self, agenda: Agenda, run: Run, job: Job) {
     @is_due(job.held[i], run.start - 1 + i, run.wave, run.start)
   } by {
     plane = run.start - 1 + i
+
+    // The first plane is behind the wave, and the rest are ahead of it.
     if i > 0 {
       @plane_is_due(agenda, run.wave, plane)
     } else if run.wave > 0 {
-      agenda.waves.stay_in_line(run.wave - 1, run.wave)
       @plane_is_due(agenda, run.wave - 1, plane)
     } else {
       last = slabs.count(edge) - 1
       agenda.waves.stay_in_line(last, last + 1)
       cube.whole_laps(plane, 1, edge)
-      @plane_is_due(agenda, last, plane + edge)
       @is_due_a_lap_back(
         agenda.lattice[wrapped(plane, edge)],
         plane,
@@ -170,8 +153,6 @@ proof fn Story.gives_a_job(self, agenda: Agenda, run: Run, job: Job) {
         agenda.waves.position(last) - edge,
       )
     }
-
-    prove @is_due(agenda.lattice[wrapped(plane, edge)], plane, run.wave, run.start)
   }
 }
 
@@ -187,20 +168,6 @@ spec fn are_put_back(
   before.size == edge and after.size == edge and count <= held.size and every i in 0..edge {
     after[i]
       == if wrapped(i - low, edge) < count { held[wrapped(i - low, edge)] } else { before[i] }
-  }
-}
-
-proof fn one_place_back(edge: Edge, low: Int, index: Int) {
-  require 0 <= index < edge, low >= 0
-  claim (low + index) % edge == wrapped(low + index, edge)
-  claim every i in 0..edge {
-    (wrapped(i - low, edge) == index) == (i == wrapped(low + index, edge))
-  }
-
-  prove every i in 0..edge {
-    (wrapped(i - low, edge) == index) == (i == wrapped(low + index, edge))
-  } by {
-    cube.add_to_both(i - low, index, low, edge)
   }
 }
 

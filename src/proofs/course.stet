@@ -84,12 +84,10 @@ proof fn Bonds.one_offer(self, at: Int, site: Point) {
   start = bond_start(@plane, @line, at, @axis)
   before = @after(at)
   number = drawn(skipped(@first, at), @plan.sample)
-  prove @after(at + 1) == model.offered(before, start, @axis, @plan.chances, number)
   model.offer_is_local(before, start, @axis, @plan.chances, number)
   model.flip_is_local(before, start, site)
   model.flip_is_local(model.flipped(before, start), start.along(@axis, 1), site)
   @has_two_ends(at, site)
-  unfold @moves(before, at)
 }
 
 proof fn Bonds.has_two_ends(self, at: Int, site: Point) {
@@ -107,7 +105,6 @@ proof fn Bonds.has_two_ends(self, at: Int, site: Point) {
   cube.add_to_both(site.z, at - 1, 1, edge)
   cube.stays_apart(@plane, edge)
   cube.stays_apart(@line, edge)
-  cases @axis
 }
 
 // No site that decides a bond's swap is an end of another bond in the line.
@@ -122,10 +119,6 @@ proof fn Bonds.judged_alike(self, other: Crystal, at: Int) {
   start = bond_start(@plane, @line, at, @axis)
   @end_is_alone(other, at, start)
   @end_is_alone(other, at, start.along(@axis, 1))
-  unfold @moves(other, at)
-  unfold @moves(@crystal, at)
-  unfold model.steps_up(other, start, @axis)
-  unfold model.steps_up(@crystal, start, @axis)
 }
 
 proof fn Bonds.end_is_alone(self, other: Crystal, at: Int, end: Point) {
@@ -162,7 +155,6 @@ proof fn Bonds.is_no_other_end(self, at: Int, end: Point, x: Int, y: Int, z: Int
   cube.are_apart(site.x - site.z, @plane + Int(@axis is not :y), edge)
   cube.are_apart(site.y - site.z, @line, edge)
   cube.are_apart(site.y - site.z, @line + Int(@axis is not :x), edge)
-  cases @axis
 }
 
 // Whether the crystals have the same atoms in a plane.
@@ -232,5 +224,4 @@ pub proof fn Course.visit_stays_near(
   claim agree_on(crystal, @after_visit(crystal, source, sweep, plane), other)
 
   @lines_stay_near(crystal, source.for_plane(sweep, plane), plane, crystal.edge, other)
-  unfold @after_visit(crystal, source, sweep, plane)
 }

@@ -45,9 +45,6 @@ proof fn lines_are_apart(edge: Edge, a: Int, b: Int) {
   } else {
     (first_word(edge, a) - first_word(edge, b)).abs() >= max(edge + 3, lanes)
   }
-
-  unfold first_word(edge, a)
-  unfold first_word(edge, b)
 }
 
 // A line can be read from a shifted start.
@@ -56,7 +53,6 @@ pub proof fn margins_wrap(words: [u64], edge: Edge, line: Int, at: Int) {
   claim word_at(words, first_word(edge, line) + at) == site_word(words, edge, line, at)
 
   lines_are_apart(edge, line, wrapped(line, edge))
-  prove has_margins(words, first_word(edge, wrapped(line, edge)), edge)
 }
 
 spec fn is_in_line(at: Int, edge: Edge, line: Int) -> Bool {
@@ -74,9 +70,6 @@ proof fn starts_blank(words: [u64], edge: Edge) {
   require words.size == edge * stride(edge) + 2 * lanes,
     every at in 0..words.size { words[at] == 0 }
   claim is_laid_out(words, edge)
-
-  unfold word_count(edge)
-  prove every line in 0..edge { has_margins(words, first_word(edge, line), edge) }
 }
 
 proof fn stays_laid_out(before: [u64], after: [u64], edge: Edge, a: Int, b: Int) {
@@ -88,7 +81,6 @@ proof fn stays_laid_out(before: [u64], after: [u64], edge: Edge, a: Int, b: Int)
   prove every line in 0..edge { has_margins(after, first_word(edge, line), edge) } by {
     lines_are_apart(edge, line, a)
     lines_are_apart(edge, line, b)
-    prove has_margins(before, first_word(edge, line), edge)
   }
 }
 

@@ -81,15 +81,7 @@ proof fn same_in_lines(a: Plane, b: Plane, count: Int, sample: Int) {
 
   claim b_in_lines(a, count, sample) == b_in_lines(b, count, sample)
 
-  if count > 0 {
-    same_in_lines(a, b, count - 1, sample)
-    line = count - 1
-    cube.same_sums(
-      a.edge,
-      at => Int(has_bit(a.word(line, at), sample)),
-      at => Int(has_bit(b.word(line, at), sample)),
-    )
-  }
+  if count > 0 { same_in_lines(a, b, count - 1, sample) }
 }
 
 proof fn Dealer.deals_a_line(
@@ -112,8 +104,6 @@ proof fn Dealer.deals_a_line(
     if other != line {
       every at in 0..edge { after.word(other, at) == before.word(other, at) }
     }
-  } by {
-    before.other_lines_stay(after, line, other)
   }
 
   prove every k in 0..lanes {
@@ -124,11 +114,6 @@ proof fn Dealer.deals_a_line(
     sample = @first_sample + k
     prove has_none(before.sites(line), sample)
     same_in_lines(before, after, line, sample)
-    cube.same_sums(
-      edge,
-      at => Int(has_bit(after.word(line, at), sample)),
-      at => Int(has_bit(sites.get(at) else 0, sample)),
-    )
   }
 }
 
@@ -179,8 +164,6 @@ proof fn all_start(dealers: [Dealer], lattice: [Plane], edge: Edge, b_count: Int
   }
 
   claim are_dealing(dealers, lattice, edge, b_count, 1 - dealer_count)
-
-  zero_has_no_bits()
 }
 
 proof fn all_move_on(

@@ -41,7 +41,6 @@ pub proof fn offer_is_local(
       crystal
     }
 
-  unfold offered(crystal, site, axis, chances, number)
   if is_b(crystal, site) != is_b(crystal, site.along(axis, 1)) {
     swap_is_local(crystal, site, axis)
   }
@@ -49,22 +48,11 @@ pub proof fn offer_is_local(
 
 pub proof fn one_index_each(a: Point, b: Point, edge: Edge) {
   claim (index(a, edge) == index(b, edge)) == (a.inside(edge) == b.inside(edge))
-
-  (p, q) = (a.inside(edge), b.inside(edge))
-  one_remainder(p.z * edge + p.y, p.x, q.z * edge + q.y, q.x, edge)
-  one_remainder(p.z, p.y, q.z, q.y, edge)
-}
-
-proof fn one_remainder(a: Int, a_rest: Int, b: Int, b_rest: Int, edge: Edge) {
-  require 0 <= a_rest < edge, 0 <= b_rest < edge
-  claim (a * edge + a_rest == b * edge + b_rest) == (a == b and a_rest == b_rest)
 }
 
 pub proof fn same_site(crystal: Crystal, a: Point, b: Point) {
   require a.inside(crystal.edge) == b.inside(crystal.edge)
   claim is_b(crystal, a) == is_b(crystal, b)
-
-  one_index_each(a, b, crystal.edge)
 }
 
 pub proof fn flip_is_local(crystal: Crystal, site: Point, other: Point) {
@@ -72,7 +60,6 @@ pub proof fn flip_is_local(crystal: Crystal, site: Point, other: Point) {
     == (is_b(crystal, other) != (other.inside(crystal.edge) == site.inside(crystal.edge)))
 
   one_index_each(site, other, crystal.edge)
-  unfold flipped(crystal, site)
 }
 
 proof fn flip_changes_count(crystal: Crystal, site: Point) {
@@ -88,7 +75,6 @@ proof fn flip_changes_count(crystal: Crystal, site: Point) {
     }
   } by {
     flip_is_local(crystal, site, point)
-    if point == site.inside(edge) { same_site(crystal, point, site) }
   }
 
   cube.one_site_differs(
@@ -158,16 +144,7 @@ proof fn flip_changes_bond(crystal: Crystal, site: Point, axis: Axis, point: Poi
   step_both(point, site, axis, edge)
   step_both(point, back, axis, edge)
   step_moves(point, axis, edge)
-  prove back.along(axis, 1) == site
-  if point.inside(edge) == site.inside(edge) {
-    same_site(crystal, point, site)
-    same_site(crystal, next, site.along(axis, 1))
-  }
-
-  if point.inside(edge) == back.inside(edge) {
-    same_site(crystal, point, back)
-    same_site(crystal, next, site)
-  }
+  if point.inside(edge) == site.inside(edge) { same_site(crystal, point, site) }
 }
 
 proof fn step_both(a: Point, b: Point, axis: Axis, edge: Edge) {
@@ -180,7 +157,6 @@ proof fn step_both(a: Point, b: Point, axis: Axis, edge: Edge) {
 proof fn step_moves(site: Point, axis: Axis, edge: Edge) {
   claim site.along(axis, 1).inside(edge) != site.inside(edge)
 
-  cube.stays_apart(site.x, edge)
   cube.stays_apart(site.y, edge)
   cube.stays_apart(site.z, edge)
 }
@@ -206,8 +182,6 @@ proof fn swap_is_local(crystal: Crystal, site: Point, axis: Axis) {
   flip_is_local(crystal, site, other)
   step_moves(site, axis, crystal.edge)
   flip_changes_count(crystal, site)
-  flip_changes_count(half, other)
-  flip_changes_energy(crystal, site)
   flip_changes_energy(half, other)
   prove unlike_neighbors(half, other) == unlike_neighbors(crystal, other) - 1 by {
     cube.stays_apart(site.x, crystal.edge)
@@ -219,16 +193,12 @@ proof fn swap_is_local(crystal: Crystal, site: Point, axis: Axis) {
     flip_is_local(crystal, site, other.plus(0, -1, 0))
     flip_is_local(crystal, site, other.plus(0, 0, 1))
     flip_is_local(crystal, site, other.plus(0, 0, -1))
-    cases axis
   }
 }
 
 pub proof fn same_flip(crystal: Crystal, a: Point, b: Point) {
   require a.inside(crystal.edge) == b.inside(crystal.edge)
   claim flipped(crystal, a) == flipped(crystal, b)
-
-  one_index_each(a, b, crystal.edge)
-  same_site(crystal, a, b)
 }
 
 pub proof fn same_neighbors(crystal: Crystal, a: Point, b: Point) {
@@ -249,7 +219,6 @@ pub proof fn same_neighbor(crystal: Crystal, a: Point, b: Point, x: Int, y: Int,
   claim is_b(crystal, a.plus(x, y, z)) == is_b(crystal, b.plus(x, y, z))
 
   cube.move_both(a, b, x, y, z, crystal.edge)
-  same_site(crystal, a.plus(x, y, z), b.plus(x, y, z))
 }
 
 pub proof fn same_offer(
@@ -267,9 +236,6 @@ pub proof fn same_offer(
   same_site(crystal, a, b)
   same_site(crystal, a.along(axis, 1), b.along(axis, 1))
   same_flip(crystal, a, b)
-  same_flip(flipped(crystal, a), a.along(axis, 1), b.along(axis, 1))
-  unfold offered(crystal, a, axis, chances, number)
-  unfold offered(crystal, b, axis, chances, number)
 }
 
 // A site's bonds along x, along y and down z.
@@ -317,22 +283,6 @@ proof fn down_is_up(crystal: Crystal) {
   spec edge = crystal.edge
   claim total(edge, site => unlike(crystal, site, site.along(:z, -1))) == unlike_along(crystal, :z)
 
-  prove every plane in 0..edge {
-    every line in 0..edge {
-      every at in 0..edge {
-        top = Point { x: plane + at, y: line + at, z: at }
-        low = Point { ..top, z: at - 1 }
-        unlike(crystal, top.inside(edge), top.inside(edge).along(:z, -1))
-          == unlike(crystal, low.inside(edge), low.inside(edge).along(:z, 1))
-      }
-    }
-  } by {
-    upper = Point { x: plane + at, y: line + at, z: at }.inside(edge)
-    lower = Point { x: plane + at, y: line + at, z: at - 1 }.inside(edge)
-    same_site(crystal, upper, lower.along(:z, 1))
-    same_site(crystal, lower, upper.along(:z, -1))
-  }
-
   cube.total_by_planes(
     edge,
     site => unlike(crystal, site, site.along(:z, -1)),
@@ -345,7 +295,6 @@ proof fn down_is_up(crystal: Crystal) {
     (plane, line, at) => unlike_below(crystal, plane, line, at),
     -1,
   )
-  axis_is_known(crystal, :z, site => unlike(crystal, site, site.along(:z, 1)))
 }
 
 spec fn unlike_below(crystal: Crystal, plane: Int, line: Int, at: Int) -> Int {

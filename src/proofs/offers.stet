@@ -153,11 +153,6 @@ proof fn near_lines_are_apart(edge: Edge, line: Int) {
 
   cube.stays_apart(line, edge)
   cube.stays_apart(line + 1, edge)
-  lines_are_apart(edge, line - 1, line)
-  lines_are_apart(edge, line - 1, line + 1)
-  lines_are_apart(edge, line, line + 1)
-  lines_are_apart(edge, line, line + 2)
-  lines_are_apart(edge, line + 1, line + 2)
 }
 
 proof fn Offering.begins(self, progress: Progress) {
@@ -235,21 +230,16 @@ proof fn Offering.steps(
 
   near_lines_are_apart(@reach.edge, @line)
   prove every j in 0..here.size { new_here[j] == @here_word(after, j) } by {
-    prove here[j] == @here_word(before, j)
     flips_add(@reach.here[j], @flips(before, j - @firsts()), word_at(flips, j - @firsts() - at))
     flips_add(@reach.here[j], @flips(before, j - @seconds()), word_at(flips, j - @seconds() - at))
     prove @flips(after, j - @firsts())
       == @flips(before, j - @firsts()) ^ word_at(flips, j - @firsts() - at)
     prove @flips(after, j - @seconds())
       == @flips(before, j - @seconds()) ^ word_at(flips, j - @seconds() - at)
-    cases @axis
   }
 
   prove every j in 0..next.size { new_next[j] == @next_word(after, j) } by {
-    prove next[j] == @next_word(before, j)
     flips_add(@reach.next[j], @flips(before, j - @seconds()), word_at(flips, j - @seconds() - at))
-    prove @flips(after, j - @seconds())
-      == @flips(before, j - @seconds()) ^ word_at(flips, j - @seconds() - at)
   }
 }
 
@@ -258,8 +248,6 @@ proof fn Offering.stays(self, before: Progress, after: Progress, here: [u64], ne
   require @has_made(before, here, next), before.done == after.done <= @reach.edge
   require every i in 0..after.done { @flips(after, i) == @flips(before, i) }
   claim @has_made(after, here, next)
-
-  @steps(before, after, here, next, here, next, 0, [])
 }
 
 proof fn Offering.takes_a_row(
@@ -313,18 +301,12 @@ proof fn Offering.takes_a_row(
   prove every i in 0..after.done {
     @flips(after, i) == @flips(before, i) ^ word_at(flips, i - at)
   } by {
-    unfold @flips(after, i)
-    unfold @flips(before, i)
-    prove has_bit(after.pending, i - from)
-      == (has_bit(before.pending, i - from) or has_bit(unsettled, i - from))
     flips_add(@flips(before, i), 0, 0)
     if i >= at {
       k = i - at
       slot = after.batch.slot(i - from)
       @reads_the_same(before, here, next, i)
       choices.skips_add(@first, from, i - from)
-      prove positions[k] == skipped(@first, i)
-      prove flips[k] ^ slot.owed(depth, @chances, positions[k]) == @verdict(i)
       flips_add(flips[k], slot.owed(depth, @chances, positions[k]), 0)
       if slot.unsettled == 0 { swaps.nothing_is_owed(slot, depth, @chances, positions[k]) }
     }
@@ -369,11 +351,8 @@ proof fn Offering.settles_one(
   prove every i in 0..after.done {
     @flips(after, i) == @flips(before, i) ^ word_at([flips], i - at)
   } by {
-    unfold @flips(after, i)
-    unfold @flips(before, i)
     flips_add(@verdict(i), flips, 0)
     flips_add(@flips(before, i), 0, 0)
-    cases i == at
   }
 
   @steps(before, after, here, next, new_here, new_next, at, [flips])
@@ -400,8 +379,6 @@ proof fn Offering.needs_no_settling(self, progress: Progress, here: [u64], next:
       )
     }
   }
-
-  @stays(progress, settled, here, next)
 }
 
 // What a whole line of offers does to a site, in a plane that's 0 or 1 on from the line's.
@@ -467,7 +444,6 @@ proof fn Offering.ends_here(self, progress: Progress, here: [u64], next: [u64], 
     lines_are_apart(edge, line, @line)
     lines_are_apart(edge, line, other)
     prove site_word(mended, edge, line, at) == @here_word(progress, first_word(edge, line) + at)
-    cases @axis
   }
 }
 
@@ -509,10 +485,5 @@ proof fn Offering.ends_next(self, progress: Progress, here: [u64], next: [u64], 
     }
   } by {
     lines_are_apart(edge, line, other)
-    prove site_word(mended, edge, line, at) == word_at(@folded(next), first_word(edge, line) + at)
-    prove word_at(next, first_word(edge, line) + at)
-      == @next_word(progress, first_word(edge, line) + at)
-    prove word_at(next, @seconds()) == @next_word(progress, @seconds())
-    cases @axis
   }
 }

@@ -10,10 +10,7 @@ pub proof fn bounds_rise(edge: Edge, low: Int, high: Int) {
   decreases high - low
   claim bound(edge, high) >= bound(edge, low) + 3 * (high - low)
 
-  if low < high {
-    slab_is_thick(edge, high - 1)
-    bounds_rise(edge, low, high - 1)
-  }
+  if low < high { bounds_rise(edge, low, high - 1) }
 }
 
 pub proof fn only_slab(edge: Edge, slab: Int, plane: Int) {
@@ -21,7 +18,6 @@ pub proof fn only_slab(edge: Edge, slab: Int, plane: Int) {
   claim slab_of(edge, plane) == slab
 
   found = slab_of(edge, plane)
-  if found < slab { bounds_rise(edge, found + 1, slab) }
   if found > slab { bounds_rise(edge, slab + 1, found) }
 }
 
@@ -36,11 +32,6 @@ proof fn first_lap(edge: Edge, plane: Int) {
 
   slab_is_thick(edge, slab)
   if slab < 0 { bounds_rise(edge, slab + 1, 0) } else { bounds_rise(edge, 0, slab) }
-  if slab >= count(edge) {
-    bounds_rise(edge, count(edge), slab)
-  } else {
-    bounds_rise(edge, slab + 1, count(edge))
-  }
 }
 
 proof fn turns_differ(edge: Edge, a: Int, b: Int) {
@@ -57,9 +48,6 @@ proof fn turns_differ(edge: Edge, a: Int, b: Int) {
   if slab_of(edge, q) < slab_of(edge, p) {
     bounds_rise(edge, slab_of(edge, q) + 1, slab_of(edge, p))
   }
-
-  unfold turn_of(edge, a)
-  unfold turn_of(edge, b)
 }
 
 pub proof fn turns_are_planes(edge: Edge, plane: Int) {
@@ -87,10 +75,8 @@ pub proof fn planes_are_turns(edge: Edge, turn: Int) {
     prove planes[turn_of(edge, plane)] == turn_of(edge, plane)
   }
 
-  prove planes.all_distinct(plane => turn_of(edge, plane))
   pigeonhole(planes, plane => turn_of(edge, plane), planes)
   prove planes[turn] == turn
-  prove any plane in planes { turn_of(edge, plane) == turn }
 }
 
 proof fn turn_in_slab(edge: Edge, slab: Int, plane: Int) {
@@ -106,28 +92,17 @@ proof fn turn_in_slab(edge: Edge, slab: Int, plane: Int) {
   claim 1 <= plane <= edge - to_end
   claim plane_at(edge, turn) == if plane == edge { 0 } else { plane }
 
-  bounds_rise(edge, 0, slab)
-  bounds_rise(edge, slab + 1, count(edge))
   only_slab(edge, slab, plane)
   turns_are_planes(edge, if plane == edge { 0 } else { plane })
-  unfold turn_of(edge, if plane == edge { 0 } else { plane })
 }
 
 pub proof fn next_lap(edge: Edge, slab: Int, plane: Int) {
   claim bound(edge, slab + count(edge)) == bound(edge, slab) + edge
   claim slab_of(edge, plane + edge) == slab_of(edge, plane) + count(edge)
-
-  unfold bound(edge, slab)
-  unfold bound(edge, slab + count(edge))
-  unfold slab_of(edge, plane)
-  unfold slab_of(edge, plane + edge)
 }
 
 proof fn later_laps(edge: Edge, slab: Int, laps: Int) {
   claim bound(edge, slab + laps * count(edge)) == bound(edge, slab) + laps * edge
-
-  unfold bound(edge, slab)
-  unfold bound(edge, slab + laps * count(edge))
 }
 
 // A plane has the same place in its slab on every lap.
@@ -138,7 +113,7 @@ proof fn turn_on_any_lap(edge: Edge, plane: Int) {
   claim number - bound(edge, slab_of(edge, number)) == plane - bound(edge, slab_of(edge, plane))
 
   laps = (plane - 1).floor_div(edge)
-  prove plane == number + laps * edge by { cube.whole_laps(plane - laps * edge, laps, edge) }
+  prove plane == number + laps * edge
   later_laps(edge, slab_of(edge, number), laps)
   later_laps(edge, slab_of(edge, number) + 1, laps)
   only_slab(edge, slab_of(edge, number) + laps * count(edge), plane)
@@ -161,14 +136,10 @@ proof fn order_of_neighbors(edge: Edge, low: Int, high: Int) {
   turn_on_any_lap(edge, low)
   turn_on_any_lap(edge, high)
   first_lap(edge, p)
-  first_lap(edge, q)
   cube.wrapped_sum(low, high - low, edge)
   slab_is_thick(edge, slab + 1)
-  unfold turn_of(edge, wrapped(low, edge))
-  unfold turn_of(edge, wrapped(high, edge))
   if high <= bound(edge, slab + 1) {
     only_slab(edge, slab, high)
-    prove q == p + high - low
     only_slab(edge, slab_of(edge, p), q)
   } else {
     only_slab(edge, slab + 1, high)

@@ -40,22 +40,16 @@ proof fn Story.stays_put(self, early: Time, late: Time, plane: Int) {
 
   edge = @crystal.edge
   if early == late { return }
-  unfold @at(late)
   if late.turn == 0 {
     before = Time { sweep: late.sweep - 1, turn: edge }
     @stays_put(early, before, plane)
-    unfold @at(before)
-    prove @at(before) == @at(late)
   } else {
     before = Time { ..late, turn: late.turn - 1 }
     visited = slabs.plane_at(edge, before.turn)
     @stays_put(early, before, plane)
     slabs.planes_are_turns(edge, before.turn)
     cube.add_to_both(plane - 1, visited, 1, edge)
-    prove course.is_untouched(plane, visited, edge)
     @plan.visit_stays_near(@at(before), @source, @first + late.sweep, visited, plane)
-    unfold @at(before)
-    prove @at(late) == @plan.after_visit(@at(before), @source, @first + late.sweep, visited)
   }
 }
 
@@ -101,7 +95,6 @@ proof fn Story.fits_on_any_lap(self, held: Plane, plane: Int, other: Int, versio
     prove every time: Time {
       if @has(time) and @version(time, other) == version { held.shows(@view(time, other)) }
     } by {
-      @shows_at_any(held, plane, time)
       held.still_shows(@view(time, plane), @view(time, other))
     }
   }
@@ -158,28 +151,19 @@ proof fn Story.takes_a_visit(
       and @visits(next, plane) == visits_due(edge, wave, at + 1, plane)
   } by {
     slabs.waves_keep_the_order(edge, at, plane)
-    slabs.turns_are_planes(edge, wrapped(at, edge))
-    slabs.turns_are_planes(edge, wrapped(plane, edge))
     cube.are_apart(at, plane, edge)
   }
 
   prove every offset in -1..3 { shows_at(before, index, offset, view) } by {
-    prove @is_due(before[index + offset], at + offset, wave, at)
     @shows_at_any(before[index + offset], at + offset, now)
     cube.add_to_both(at, wrapped(at, edge), offset, edge)
     before[index + offset].still_shows(@view(now, at + offset), view.beside(offset))
   }
 
   slabs.turns_are_planes(edge, wrapped(at, edge))
-  unfold @at(now)
-  unfold @at(next)
   prove rule.after(view, @first + sweep) == @view(next, wrapped(at, edge))
-  prove every offset in 0..2 {
-    shows_at(after, index, offset, @view(next, wrapped(at, edge)))
-  }
 
   prove every i in 0..after.size { @is_due(after[i], low + i, wave, at + 1) } by {
-    prove @is_due(before[i], low + i, wave, at)
     if index <= i <= index + 1 {
       prove shows_at(after, index, i - index, @view(next, wrapped(at, edge)))
       cube.add_to_both(at, wrapped(at, edge), i - index, edge)

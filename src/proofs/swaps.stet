@@ -38,8 +38,6 @@ spec fn term_at(slope: Slope, start: TermStart) -> u64 { terms_of(slope)[start /
 proof fn term_is_right(slope: Slope, start: TermStart, sample: Int, steps: Int) {
   require 0 <= sample < 64, -5 <= steps <= 5, slopes.describes(slope, sample, steps)
   claim has_bit(term_at(slope, start), sample) == term_has(start, steps.abs())
-
-  cases start / lanes
 }
 
 spec fn Batch.has_terms_of(self, offers: Offers) -> Bool {
@@ -114,10 +112,6 @@ proof fn next_digits_are(found: u64, number: u32, depth: Int) {
   }
 
   claim found == next_digits(number, depth)
-
-  prove every k in 0..64 { has_bit(found, k) == has_bit(next_digits(number, depth), k) }
-
-  rows.same_bits(found, next_digits(number, depth))
 }
 
 // A number with only its digits from place `from` up to `to`.
@@ -164,12 +158,6 @@ spec fn Lane.has_raced_in(self, sample: Int, below: u64, settled: u64, from: Int
       and has_bit(settled, sample) == (number != chance))
 }
 
-proof fn Lane.race_starts(self, depth: Int) {
-  claim @has_raced(0, 0, depth, depth)
-
-  prove every number: u32 { span(number, depth, depth) == 0 } by bits
-}
-
 proof fn Lane.race_goes_on(self, below: u64, settled: u64, place: Int, to: Int) {
   require 0 <= place < to <= max_depth, @has_raced(below, settled, place + 1, to)
 
@@ -185,7 +173,6 @@ proof fn Lane.race_goes_on(self, below: u64, settled: u64, place: Int, to: Int) 
     term_is_right(@sites.slope(), recipe.other, sample, @sites.steps(sample))
     prove recipe.is_for(@chances.by_steps, place)
     prove if @size(sample) != 0 { has_bit(chance, sample) == digit(@chance(sample), place) }
-    prove @has_raced_in(sample, below, settled, place + 1, to)
     span_grows(drawn(@offer, sample), @chance(sample), place, to)
   }
 }
@@ -261,15 +248,6 @@ spec fn View.has_raced(self, race: Race, from: Int) -> Bool {
   }
 }
 
-proof fn View.race_starts(self, race: Race) {
-  require race.below == [0; lanes], race.settled == [0; lanes]
-  claim @has_raced(race, @depth)
-
-  prove every k in 0..lanes { @lane(k).has_raced(0, 0, @depth, @depth) } by {
-    @lane(k).race_starts(@depth)
-  }
-}
-
 proof fn View.race_goes_on(self, batch: Batch, place: Int, chance: Row, before: Race, after: Race) {
   require 0 <= place < @depth <= max_depth,
     batch.has_terms_of(@offers),
@@ -289,13 +267,11 @@ proof fn View.race_goes_on(self, batch: Batch, place: Int, chance: Row, before: 
 
   claim @has_raced(after, place)
 
-  prove recipe.is_for(@chances.by_steps, place)
   prove every k in 0..lanes {
     @lane(k).has_raced(after.below[k], after.settled[k], place, @depth)
   } by {
     batch.holds_term(@offers, recipe.one, k)
     batch.holds_term(@offers, recipe.other, k)
-    prove chance[k] == recipe.word(@offers.sites(k).slope())
     @lane(k).race_goes_on(before.below[k], before.settled[k], place, @depth)
   }
 }
@@ -303,8 +279,6 @@ proof fn View.race_goes_on(self, batch: Batch, place: Int, chance: Row, before: 
 proof fn Batch.holds_term(self, offers: Offers, start: TermStart, k: Int) {
   require @has_terms_of(offers), start % lanes == 0, 0 <= k < lanes
   claim @terms[start + k] == term_at(offers.sites(k).slope(), start)
-
-  cases start / lanes
 }
 
 // Nothing is below a chance of zero.

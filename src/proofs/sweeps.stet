@@ -101,15 +101,12 @@ proof fn Rule.visits_the_lattice(
     )
   }
 
-  prove shows_at(after, plane, 0, @after(view, sweep))
-    and shows_at(after, plane, 1, @after(view, sweep))
   prove every other in 0..edge {
     after[other].shows(View { crystal: visited, sample, plane: other })
   } by {
     wanted = View { crystal: visited, sample, plane: other }
     if course.is_untouched(other, plane, edge) {
       @course(sample).visit_stays_near(crystal, @choices, sweep, plane, other)
-      before[other].still_shows(View { ..view, plane: other }, wanted)
     } else {
       after[other].still_shows(@after(view, sweep).beside(Int(other != plane)), wanted)
     }

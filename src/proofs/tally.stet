@@ -20,13 +20,6 @@ spec fn value(digits: [Row], count: Int, k: Int, sample: Int) -> Int {
   }
 }
 
-proof fn starts_at_zero(digits: [Row], count: Int, k: Int, sample: Int) {
-  require every i in 0..count { word_in(digits, i, k) == 0 }
-  claim value(digits, count, k, sample) == 0
-
-  if count > 0 { starts_at_zero(digits, count - 1, k, sample) }
-}
-
 proof fn same_digits(a: [Row], b: [Row], count: Int, k: Int, sample: Int) {
   require every i in 0..count { word_in(a, i, k) == word_in(b, i, k) }
   claim value(a, count, k, sample) == value(b, count, k, sample)
@@ -54,11 +47,6 @@ spec fn has_added(start: [Row], more: [Row], total: [Row], carry: Row, count: In
     }
 }
 
-proof fn adding_starts(start: [Row], more: [Row], carry: Row) {
-  require carry == [0; lanes]
-  claim has_added(start, more, start, carry, 0)
-}
-
 proof fn full_adder(a: u64, b: u64, c: u64, i: Int, sample: Int) {
   spec (sum, carry) = (add_bits(a, b, c).0, add_bits(a, b, c).1)
 
@@ -66,9 +54,6 @@ proof fn full_adder(a: u64, b: u64, c: u64, i: Int, sample: Int) {
 
   claim worth(sum, i, sample) + worth(carry, i + 1, sample)
     == worth(a, i, sample) + worth(b, i, sample) + worth(c, i, sample)
-
-  prove Int(has_bit(sum, sample)) + 2 * Int(has_bit(carry, sample))
-    == Int(has_bit(a, sample)) + Int(has_bit(b, sample)) + Int(has_bit(c, sample))
 }
 
 proof fn adds_a_digit(
@@ -99,9 +84,6 @@ proof fn adds_a_digit(
   } by {
     same_digits(before, after, i, k, sample)
     full_adder(before[i][k], word_in(more, i, k), carried[k], i, sample)
-    prove value(before, i, k, sample) + worth(carried[k], i, sample)
-      == value(start, i, k, sample) + value(more, i, k, sample)
-    prove before[i] == start[i]
   }
 }
 

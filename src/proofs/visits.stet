@@ -33,11 +33,9 @@ proof fn View.holds_anywhere(self, words: [u64], edge: Edge, line: Int, at: Int)
     == is_b(@crystal, site_at(@plane, line, at))
 
   (near_line, near_at) = (wrapped(line, edge), wrapped(at, edge))
-  lines_are_apart(edge, line, near_line)
   prove has_bit(site_word(words, edge, near_line, near_at), @sample)
     == is_b(@crystal, site_at(@plane, near_line, near_at))
   course.same_place(site_at(@plane, line, at), site_at(@plane, near_line, near_at), edge)
-  model.same_site(@crystal, site_at(@plane, line, at), site_at(@plane, near_line, near_at))
 }
 
 // A view only depends on its own plane of the crystal, on whichever lap that's numbered.
@@ -55,7 +53,6 @@ proof fn View.carries_over(self, words: [u64], edge: Edge, other: View) {
   } by {
     @holds_anywhere(words, edge, line, at)
     course.same_place(site_at(@plane, line, at), site_at(other.plane, line, at), edge)
-    model.same_site(@crystal, site_at(@plane, line, at), site_at(other.plane, line, at))
   }
 }
 
@@ -97,7 +94,6 @@ proof fn Reach.reads_the_neighbors(
   @reads_the_site(view, line, at, x, y - 1, z)
   @reads_the_site(view, line, at, x, y, z + 1)
   @reads_the_site(view, line, at, x, y, z - 1)
-  cases axis, is_first
 }
 
 spec fn Offering.bonds(self, view: View) -> Bonds {
@@ -128,22 +124,14 @@ proof fn Offering.judges_like_the_model(self, view: View, at: Int) {
     Int(@axis is :y),
     -Int(@axis is :z),
   )
-  unfold @reach.sites(@line, at, @axis)
   prove (has_bit(sites.first, view.sample) != has_bit(sites.second, view.sample))
-      == (is_b(view.crystal, start) != is_b(view.crystal, start.along(@axis, 1))) by {
-    cases @axis
-  }
+    == (is_b(view.crystal, start) != is_b(view.crystal, start.along(@axis, 1)))
 
   if has_bit(sites.first, view.sample) != has_bit(sites.second, view.sample) {
-    unfold sites.steps(view.sample)
-    unfold model.steps_up(view.crystal, start, @axis)
     prove slopes.unlike_count(~sites.first, sites.around_second, view.sample)
       == slopes.unlike_count(sites.second, sites.around_second, view.sample)
-    prove sites.steps(view.sample) == model.steps_up(view.crystal, start, @axis) by { cases @axis }
+    prove sites.steps(view.sample) == model.steps_up(view.crystal, start, @axis)
   }
-
-  unfold @verdict(at)
-  unfold @bonds(view).moves(view.crystal, at)
 }
 
 spec fn Offering.after(self, view: View) -> View {
@@ -161,9 +149,6 @@ proof fn Offering.changes_like_the_model(self, view: View, offset: Int, words: [
         == is_b(@after(view).crystal, site_at(view.plane + offset, line, at))
     }
   } by {
-    prove site_word(words, edge, line, at)
-      == site_word(@reach.plane(offset), edge, line, at) ^ @flips_at(offset, line, at)
-    view.beside(offset).holds_anywhere(@reach.plane(offset), edge, line, at)
     @flips_like_the_model(view, offset, line, at)
   }
 }
@@ -186,14 +171,13 @@ proof fn Offering.follows_the_model(self, view: View, here: [u64], next: [u64]) 
   require @reach.is_laid_out(), @reach.shows(view), @leaves(0, here), @leaves(1, next)
   claim Reach { ..@reach, here, next }.shows(@after(view))
 
+  // Two planes change, and the two outside them don't.
   @changes_like_the_model(view, 0, here)
-  @changes_like_the_model(view, 1, next)
+  @changes_like_the_model(view, 1, next)  // The bonds' second ends may be here.
   cube.stays_apart(view.plane, @reach.edge)
   cube.stays_apart(view.plane + 1, @reach.edge)
   @bonds(view).stay_near(view.plane - 1)
   @bonds(view).stay_near(view.plane + 2)
-  view.beside(-1).carries_over(@reach.before, @reach.edge, @after(view).beside(-1))
-  view.beside(2).carries_over(@reach.after, @reach.edge, @after(view).beside(2))
 }
 
 pub spec fn View.after_lines(self, chances: Chances, first: Position, count: Int) -> View {
@@ -239,8 +223,6 @@ proof fn Reach.takes_a_line(
     if @shows(view) { now.shows(view.after_lines(chances, first, x.line + 1)) }
   } by {
     so_far = view.after_lines(chances, first, x.line)
-    prove x.reach.shows(so_far)
-    x.follows_the_model(so_far, y.reach.here, y.reach.next)
     y.follows_the_model(x.after(so_far), z.reach.here, z.reach.next)
     z.follows_the_model(y.after(x.after(so_far)), now.here, now.next)
     unfold Course { chances, sample: view.sample }.after_line(

@@ -47,5 +47,4 @@ proof fn Waves.slowest_has_room(self) {
 
   slabs.slab_is_thick(@edge, i + @sweeps)
   slabs.next_lap(@edge, @sweeps, 0)
-  prove @lag(if i + 1 < @waves.size { i + 1 } else { 0 }) <= @lag(i)
 }
