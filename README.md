@@ -73,23 +73,45 @@ their answers into verdicts, src/planes.stet has the layout that lets both run i
 src/waves.stet shares the work among cores.
 
 ## What's proved, and what isn't
-Proved:
-- Given the ten neighbors of two unlike atoms, the bitwise adders find the right change in energy
-  for swapping them, in every sample. Finding those neighbors, and using the answer, are only tested.
-- At zero temperature, with any attraction above zero, each chance of going uphill is exactly 0.
-- In the plain version, a swap never changes the number of each ingredient.
+The claims compare the code with a model that makes one offer at a time, and judges each by the
+energy of the whole crystal. It's in src/model.stet and src/course.stet. The main claims are on
+`Experiment.run`, and the longer proofs are in src/proofs/.
 
-Checked as the program runs: after each stage, every sample still has the number of each ingredient
-that was asked for. With `--compare`, the chosen sample equals the plain version at every site.
+Proved, for every size, seed and sample:
+- Every sample starts with exactly the number of B that was asked for, and keeps it.
+- At zero temperature, with any attraction above zero, no swap raises a sample's energy.
+- After each stage, every sample equals the plain version at every site, given the same random
+  choices. That covers the adders, the verdicts at every depth, finding the neighbors, deciding a
+  line of swaps at once, and the margins.
+- The counts of atoms and of unlike bonds are right, and no carry is lost in making them. The sites
+  that are read out for pictures and for `--compare` are that sample's.
+- No two runs of planes that are under way overlap, and the work only runs out when every sweep is
+  done. The crystal comes out the same in whatever order the runs start and finish.
+
+Where the proofs stop:
+- **From size 16 up, the cores are driven by Stet's `parallel.work_through`, which has no claims.**
+  So there, what's said above about sweeps is proved of `Agenda.act_out`, a short loop that stands
+  in for it. That calls the same three functions, in any order that cores could. That
+  `Agenda.share_out` and the library really call them like that is only tested. Below size 16, the
+  proof is of just the code that runs.
+- The model takes its table of chances from `Chances.new`, which is only proved at zero
+  temperature. It also shares the seed's starting position with the code, and the number of slabs.
+- The proofs are about calls that return. They don't show that a run never panics or hangs.
+
+Checked as the program runs:
+- Each job that a core hands back is one that was under way. After the sweeps, every wave has ended
+  and every plane is back.
+- After each stage, every sample still has the number of each ingredient that was asked for.
+- With `--compare`, the chosen sample equals the plain version at every site.
 
 Only tested:
-- Samples match the plain version. The verdict on a swap is compared for all 4,096 ways to fill the
-  sites around it, and whole runs are compared at sizes from 3 to 201.
-- At zero temperature, no swap that raises the energy is accepted.
-- The mean energy agrees with Boltzmann's distribution, worked out exactly for a small crystal, and
-  with the Ising model's high-temperature series.
-- The samples' random numbers are unrelated, and the errors match the scatter between seeds.
-- The results are the same on one core as on several, whatever pace each core keeps.
+- On real cores, the results are the same on one as on several, and a sample matches the plain
+  version at sizes from 3 to 201.
+- Above zero temperature, a swap and its reverse are in Boltzmann's ratio. The mean energy agrees
+  with Boltzmann's distribution, worked out exactly for a small crystal, and with the Ising model's
+  high-temperature series.
+- The starting mix is random, the samples' random numbers are unrelated, and the errors match the
+  scatter between seeds.
 - A seed still gives the same table, CSV and pictures as in the first version (test/answers.sh).
-- The starting mix, and the counts of atoms and bonds, match plain versions of them.
-- The schedule, the pictures, the CSV and the point of separation.
+- Reading the options and the schedule, and turning the fraction into a number of B.
+- Turning the counts into clumping, and the table, the pictures, the CSV and the point of separation.
