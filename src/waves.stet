@@ -127,6 +127,13 @@ pub proof fn Waves.runs_share_no_plane(self, a: Run, b: Run) {
 pub fn Waves.next(edit self) -> Task? {
   claim if result is some(:visit(run)) { @is_under_way(run) and run.end - run.start <= long_run }
 
+  // The runs that were under way still are, and none of their waves is given out again.
+  claim every other: Run {
+    if (old self).is_under_way(other) {
+      @is_under_way(other) and not (result is some(:visit(run)) and run.wave == other.wave)
+    }
+  }
+
   // It only runs out of work when every sweep is done, or another core is still at work.
   claim if result is none and @running == 0 { @are_finished() }
   claim @running + @pausing == old @running + old @pausing + Int(result is not none)
@@ -159,6 +166,12 @@ pub fn Waves.finish(edit self, task: Task) {
   require match task {
     :visit(run) => @has_under_way(run)
     :pause => @pausing > 0
+  }
+
+  claim every other: Run {
+    if (old self).is_under_way(other) and not (task is :visit(run) and run.wave == other.wave) {
+      @is_under_way(other)
+    }
   }
 
   claim @running + @pausing == old @running + old @pausing - 1
