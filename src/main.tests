@@ -36,6 +36,16 @@ test "the seed decides the results" with scenarios {
   })
 }
 
+// Three atoms of B are as mixed at 300 K as at 310 K, so the readings differ only by chance.
+test "a mix that doesn't separate has no point of separation, however fine the steps"
+    with scenarios {
+  with_tool(() => {
+    run = run_command("--size 5 --fraction 0.024 --schedule 310:300:0.01 --sweeps 10")
+    expect run.stdout.lines().last_items(2)[0]
+      == "This schedule shows no clear point of separation."
+  })
+}
+
 test "options that make no sense are refused" with scenarios {
   with_tool(() => {
     expect run_command("--size 2") == refusal("--size: has to be from 3 to 1024")
