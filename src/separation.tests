@@ -1,3 +1,5 @@
+import random
+
 // Each reading has a standard error of about 0.001.
 fn find_in(curve: [(Int, F64)]) -> Finding {
   readings = curve.map(((kelvins, mean)) => Reading {
@@ -33,4 +35,38 @@ test "a repeated temperature and a later heating change nothing" {
 
 test "a jump that's too warm to be separation isn't reported" {
   expect find_in([(900, 0.0), (850, 0.0), (800, 0.09), (750, 0.096)]) == :unclear
+}
+
+// Cools from 300 K to 100 K. Each sample scatters around the curve, which gives a mean a standard
+// error of about 0.002.
+fn find_with_noise(steps: Int, seed: u64, curve: fn(F64) -> F64) -> Finding {
+  var rng = random.new(seed), readings = List<Reading>()
+  for step in 0..=steps {
+    millikelvins = 300_000 - 200_000 * step / steps
+    mean = curve(F64(millikelvins) / 1000.0)
+    readings.push(Reading {
+      temperature: Kelvin.units(millikelvins),
+      clumping: List.filled_by(64, _ => mean + 0.016 * rng.normal()),
+    })
+  }
+
+  find(readings, 314.1)
+}
+
+// Noise can always win by a fluke, so these two have fixed seeds.
+test "a noisy curve with no peak has no point of separation, in any number of steps" {
+  steps = each(20, 200, 2000, 20_000)
+  slope = each(0.0, 0.003)
+  for seed in 0..5 {
+    expect find_with_noise(steps, u64(seed), kelvins => slope * (300.0 - kelvins)) == :unclear
+  }
+}
+
+// Noise blurs the top of the peak. The curve is at least half as steep for 26 K on each side of it.
+test "a noisy curve's peak is found, in any number of steps" {
+  steps = each(20, 200, 2000, 20_000)
+  for seed in 0..5 {
+    finding = find_with_noise(steps, u64(seed), kelvins => 0.3 * ((200.0 - kelvins) / 30.0).tanh())
+    expect finding is :between(warmer, colder) and 226 >= warmer > colder >= 174
+  }
 }
