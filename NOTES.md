@@ -30,7 +30,8 @@ SPEC.md is a short brief. These are the choices that the owner is most likely to
 - Chances are rounded down to a multiple of 2^-32.
 - The point of separation is where clumping rose fastest per degree, before the schedule first heats.
   It's only given if the rise was clearly slower both before and after, and if it reaches below an
-  even mix's critical temperature.
+  even mix's critical temperature. "Clearly" allows for the number of steps, so noise is no likelier
+  to pass for a peak when they're fine.
 - Pictures show the slice at z = 0. The terminal has up to four stages, evenly spaced from the first
   to the last, and at most a corner of 36 by 36 sites. The PNGs have whole slices, with samples 0 to
   7 in the top row.

@@ -14,6 +14,6 @@ check() {
   [ "$found" = "$expected" ] || { echo "the results have changed for $*"; exit 1; }
 }
 
-check 2564791297 --size 32 --schedule 360:240:10 --sweeps 2000
+check 1744518846 --size 32 --schedule 360:240:10 --sweeps 2000
 check 3736038254 --size 64 --fraction 0.3 --schedule 500:100:20,0 --sweeps 200
 check 1710403893 --size 250 --fraction 0.4 --schedule 400:200:50 --sweeps 10

@@ -3,9 +3,6 @@
 import ./experiment { Reading }
 import ./physics { Kelvin }
 
-// A slope is trusted to within this many standard errors.
-const margin = 3.0
-
 pub type Finding = between(warmer: Kelvin, colder: Kelvin) | unclear
 
 data Point { temperature: Kelvin, mean: F64, error: F64 }
@@ -53,12 +50,13 @@ fn first_cooling(readings: [Reading]) -> List<Point> {
 
 // Small steps are lost in the noise, so this also spans 2, 4, 8 and more of them.
 fn spans_of(points: [Point]) -> List<Span> {
+  errors = margin(points.size * points.size.bit_width())
   var spans = List<Span>(), gap = 1
   while gap < points.size {
     for from in 0..points.size - gap {
       (warm, cold) = (points[from], points[from + gap])
       rise = cold.mean - warm.mean
-      doubt = margin * warm.error.hypot(cold.error)
+      doubt = errors * warm.error.hypot(cold.error)
       drop = F64((warm.temperature - cold.temperature).units)
       spans.push(Span {
         from,
@@ -73,3 +71,8 @@ fn spans_of(points: [Point]) -> List<Span> {
 
   spans
 }
+
+// Returns how many standard errors a slope is trusted to within. Three will do for one span, but
+// the steepest of thousands is often that far out by chance. A fluke of z errors is rarer in
+// proportion to exp(-z^2 / 2), so this keeps one among all the spans as rare as in a single one.
+fn margin(span_count: Int) -> F64 { (9.0 + 2.0 * F64(max(span_count, 1)).ln()).sqrt() }
