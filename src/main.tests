@@ -46,6 +46,16 @@ test "a mix that doesn't separate has no point of separation, however fine the s
   })
 }
 
+test "measuring the starting mix doesn't hide the point of separation" with scenarios {
+  with_tool(() => {
+    for start in ["", "470@0,"] {
+      run = run_command("--size 8 --schedule {start}460:100:40 --sweeps 100")
+      expect run.stdout.lines().last_items(2)[0]
+        == "The ingredients separated fastest between 260 K and 180 K."
+    }
+  })
+}
+
 test "options that make no sense are refused" with scenarios {
   with_tool(() => {
     expect run_command("--size 2") == refusal("--size: has to be from 3 to 1024")
