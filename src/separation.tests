@@ -37,6 +37,13 @@ test "a jump that's too warm to be separation isn't reported" {
   expect find_in([(900, 0.0), (850, 0.0), (800, 0.09), (750, 0.096)]) == :unclear
 }
 
+// The warm readings are a kelvin apart, and each is anything from 0 to 0.2.
+test "nothing that happens while it's too warm makes or hides a peak" (warm: List<u8>) {
+  start = List.filled_by(warm.size, i => (400 + warm.size - i, 0.2 * F64(warm[i]) / 255.0))
+  expect find_in(start + s_curve) == :between(300, 250)
+  expect find_in(start + s_curve.map(((kelvins, _)) => (kelvins, 0.2))) == :unclear
+}
+
 // Cools from 300 K to 100 K. Each sample scatters around the curve, which gives a mean a standard
 // error of about 0.002.
 fn find_with_noise(steps: Int, seed: u64, curve: fn(F64) -> F64) -> Finding {
