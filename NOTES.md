@@ -29,9 +29,10 @@ SPEC.md is a short brief. These are the choices that the owner is most likely to
   is accepted half of the time. With no attraction, every swap is level.
 - Chances are rounded down to a multiple of 2^-32.
 - The point of separation is where clumping rose fastest per degree, before the schedule first heats.
-  It's only given if the rise was clearly slower both before and after, and if it reaches below an
-  even mix's critical temperature. "Clearly" allows for the number of steps, so noise is no likelier
-  to pass for a peak when they're fine.
+  It's only given if the rise was clearly slower both before and after. "Clearly" allows for the
+  number of steps, so noise is no likelier to pass for a peak when they're fine.
+- That point has to reach below an even mix's critical temperature. If the fastest rise is warmer,
+  as when the random mix first settles, the point is looked for among the stages that follow it.
 - Pictures show the slice at z = 0. The terminal has up to four stages, evenly spaced from the first
   to the last, and at most a corner of 36 by 36 sites. The PNGs have whole slices, with samples 0 to
   7 in the top row.

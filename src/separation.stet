@@ -11,13 +11,18 @@ data Point { temperature: Kelvin, mean: F64, error: F64 }
 // one.
 data Span { from: Int, to: Int, least: F64, most: F64 }
 
-// A peak only counts if the rise is clearly slower both before and after it. Uneven numbers of
-// sweeps can fake one, so it also has to reach below the critical temperature.
+// A peak only counts if the rise is clearly slower both before and after it.
 pub fn find(readings: [Reading], critical_kelvins: F64) -> Finding {
   points = first_cooling(readings)
-  spans = spans_of(points)
-  peak = spans.max_by(span => span.least) else return :unclear
-  if F64(points[peak.to].temperature.units) / 1000.0 >= critical_kelvins { return :unclear }
+  var spans = spans_of(points)
+  var peak = spans.max_by(span => span.least) else return :unclear
+
+  // Nothing separates above the critical temperature. A peak there is the random mix settling, or
+  // comes of uneven numbers of sweeps, so only what follows it counts.
+  while F64(points[peak.to].temperature.units) / 1000.0 >= critical_kelvins {
+    spans.retain(span => span.from >= peak.to)
+    peak = spans.max_by(span => span.least) else return :unclear
+  }
 
   slower = spans.filter(span => span.most < peak.least)
   if peak.least > 0.0
