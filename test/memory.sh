@@ -9,5 +9,19 @@ subprocess.run(sys.argv[1:], check=True, stdout=subprocess.DEVNULL)
 print(resource.getrusage(resource.RUSAGE_CHILDREN).ru_maxrss)' "$PROGRAM" "$@"
 }
 
-kib=$(peak_kib --size 8 --schedule 500:100:0.004 --sweeps 1)
-[ "$kib" -lt 40000 ] || { echo "100,000 stages took $kib KiB"; exit 1; }
+# Every stage may cost a few numbers, but not a picture or a reading of each sample.
+check() {
+  stages=$1
+  schedule=$2
+  shift 2
+  short=$(peak_kib "$@" --schedule 500:100:200)
+  long=$(peak_kib "$@" --schedule "$schedule")
+  bytes=$(((long - short) * 1024 / stages))
+  [ "$bytes" -lt 100 ] || { echo "$bytes bytes a stage for $schedule $*"; failed=1; }
+}
+
+failed=0
+check 100000 500:100:0.004 --size 8 --sweeps 1
+check 50000 100:500:0.008 --size 3 --sweeps 1 --compare
+check 20000 500:100:0.04,100:500:0.04 --size 36 --sweeps 0
+exit $failed
