@@ -1,13 +1,13 @@
 import cli
 import io
 import ./comparison { Comparison }
-import ./experiment { Experiment, Reading, Setup }
+import ./experiment { Experiment, Setup }
 import ./folder { Folder }
 import ./physics { Attraction, Edge, Sample }
 import ./pictures { Snapshot }
 import ./report
 import ./schedule { Schedule, Sweeps }
-import ./separation
+import ./separation { Cooling }
 
 type Fraction = F64 where 0.0 < it < 1.0, "has to be between 0 and 1"
 
@@ -58,7 +58,8 @@ fn cool(options: Options, setup: Setup, stages: Schedule) {
   var saved: Folder? = if options.out is some(out) { Folder.create(out.path()) } else { none }
   show(report.heading(setup))
   var experiment = Experiment.new(setup), time = 0s
-  var readings = List<Reading>(), snapshots = List<Snapshot>()
+  var cooling = Cooling.new(), snapshots = List<Snapshot>(), stages_done = 0
+  to_draw = pictures.stages_to_draw(stages.stage_count())
   var comparison: Comparison? = if options.compare {
     Comparison.new(experiment, options.sample)
   } else {
@@ -73,15 +74,19 @@ fn cool(options: Options, setup: Setup, stages: Schedule) {
     reading = experiment.measure(stage.temperature)
     show(report.row(reading))
     if edit saved is some(out) { out.add(stage, reading, experiment.lattice) }
-    readings.push(reading)
-    snapshots.push(Snapshot.new(experiment.lattice, options.sample, stage.temperature))
+    cooling.add(reading)
+    if to_draw.has(stages_done) {
+      snapshots.push(Snapshot.new(experiment.lattice, options.sample, stage.temperature))
+    }
+
+    stages_done += 1
     if edit comparison is some(plain) and not plain.follow(experiment, stage) {
       panic("the sample differs from the plain version")
     }
   })
 
   show("\n{pictures.gallery(snapshots, options.sample, setup.edge)}")
-  finding = separation.find(readings, physics.critical_temperature(setup.attraction))
+  finding = cooling.find(physics.critical_temperature(setup.attraction))
   show("\n{report.conclusion(setup, finding)}")
   if options.compare {
     show("\nSample {options.sample} matched the plain version at every site, after every stage.")

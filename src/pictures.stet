@@ -38,7 +38,12 @@ table blocks(upper: Bool, lower: Bool) -> Str {
   false | false => " "
 }
 
-// Frames the first snapshot, the last, and some that are evenly spaced between them.
+// Returns the first stage, the last, and some that are evenly spaced between them, counting from 0.
+pub fn stages_to_draw(stage_count: Int) -> List<Int> {
+  count = min(stage_count, max_snapshots)
+  List.filled_by(count, i => i * (stage_count - 1) / max(count - 1, 1))
+}
+
 pub fn gallery(snapshots: [Snapshot], sample: Sample, edge: Int) -> Text {
   require snapshots.size > 0
 
@@ -46,9 +51,7 @@ pub fn gallery(snapshots: [Snapshot], sample: Sample, edge: Int) -> Text {
   corner = if width < edge { " (a corner, {width} sites wide)" } else { "" }
   var out = "Sample {sample} at z = 0{corner}, with B filled in:"
 
-  count = min(snapshots.size, max_snapshots)
-  frames =
-    List.filled_by(count, i => snapshots[i * (snapshots.size - 1) / max(count - 1, 1)].framed())
+  frames = snapshots.map(snapshot => snapshot.framed())
   column = max(width + 2, "1000000.000 K".size)
   for row in frames.chunks(if 4 * column + 3 * gutter <= terminal_width { 4 } else { 2 }) {
     out.add("\n")

@@ -14,8 +14,14 @@ test "a snapshot shows the sample's own sites" (seed: u64, sample: Sample) {
   }
 }
 
+test stages_to_draw {
+  1 => [0]
+  3 => [0, 1, 2]
+  5 => [0, 1, 2, 4]
+}
+
 test "the gallery spreads its choices over the schedule" {
-  snapshots = List.filled_by(10, i => Snapshot {
+  snapshots = stages_to_draw(10).map(i => Snapshot {
     temperature: Kelvin.units(500 * (9 - i)),
     width: 3,
     lines: ["▄ █", "▀  "],

@@ -35,6 +35,10 @@ pub fn Schedule.each_stage<E>(self, sweeps: Sweeps, visit: fn(Stage) fails E) {
   }
 }
 
+pub fn Schedule.stage_count(self) -> Int {
+  @ramps.sum(ramp => 1 + (ramp.from.units - ramp.to.units).abs().ceil_div(ramp.step.units))
+}
+
 fn Ramp.after(self, temperature: Kelvin) -> Kelvin {
   if temperature > @to { max(temperature - @step, @to) } else { min(temperature + @step, @to) }
 }

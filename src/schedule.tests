@@ -17,6 +17,14 @@ test stages {
   "500@0, 400:300:100,0@20" => "500@0 400@9 300@9 0@20"
 }
 
+test "the count is the number of stages" (ramps: List<(u8, u8, u8)>) {
+  parts = ramps.map(((from, to, step)) => "{from}:{to}:{step}.5")
+  schedule = Schedule.parse((parts + ["300"]).join(","))
+  var count = 0
+  schedule.each_stage(1, _ => { count += 1 })
+  expect schedule.stage_count() == count
+}
+
 test "a bad part is named" {
   part = each(
     "",

@@ -5,65 +5,81 @@ import ./physics { Kelvin }
 
 pub type Finding = between(warmer: Kelvin, colder: Kelvin) | unclear
 
+// The last reading at each temperature, up to where the schedule first heats the crystal.
+pub type Cooling { points: List<Point> = [], has_ended: Bool = false }
+
 data Point { temperature: Kelvin, mean: F64, error: F64 }
 
 // The least and the most that clumping may have risen per millikelvin, from one point to a later
 // one.
 data Span { from: Int, to: Int, least: F64, most: F64 }
 
+pub fn Cooling.new() -> Cooling { Cooling {} }
+
+pub fn Cooling.add(edit self, reading: Reading) {
+  if @has_ended { return }
+  if @points.last()?.temperature is some(before) {
+    if reading.temperature > before {
+      @has_ended = true
+      return
+    }
+
+    if reading.temperature == before { _ = @points.pop() }
+  }
+
+  @points.push(Point {
+    temperature: reading.temperature,
+    mean: reading.mean(),
+    error: reading.error(),
+  })
+}
+
 // A peak only counts if the rise is clearly slower both before and after it.
-pub fn find(readings: [Reading], critical_kelvins: F64) -> Finding {
-  points = first_cooling(readings)
-  var spans = spans_of(points)
-  var peak = spans.max_by(span => span.least) else return :unclear
+pub fn Cooling.find(self, critical_kelvins: F64) -> Finding {
+  var start = 0
+  var peak = @steepest_from(start) else return :unclear
 
   // Nothing separates above the critical temperature. A peak there is the random mix settling, or
   // comes of uneven numbers of sweeps, so only what follows it counts.
-  while F64(points[peak.to].temperature.units) / 1000.0 >= critical_kelvins {
-    spans.retain(span => span.from >= peak.to)
-    peak = spans.max_by(span => span.least) else return :unclear
+  while F64(@points[peak.to].temperature.units) / 1000.0 >= critical_kelvins {
+    start = peak.to
+    peak = @steepest_from(start) else return :unclear
   }
 
-  slower = spans.filter(span => span.most < peak.least)
-  if peak.least > 0.0
-      and slower.any(span => span.to <= peak.from)
-      and slower.any(span => span.from >= peak.to) {
-    :between(points[peak.from].temperature, points[peak.to].temperature)
+  var is_slower_before = false, is_slower_after = false
+  @each_span_from(start, span => {
+    if span.most < peak.least and span.to <= peak.from { is_slower_before = true }
+    if span.most < peak.least and span.from >= peak.to { is_slower_after = true }
+  })
+
+  if peak.least > 0.0 and is_slower_before and is_slower_after {
+    :between(@points[peak.from].temperature, @points[peak.to].temperature)
   } else {
     :unclear
   }
 }
 
-// Returns the last reading at each temperature, up to where the schedule first heats the crystal.
-fn first_cooling(readings: [Reading]) -> List<Point> {
-  var points = List<Point>()
-  for reading in readings {
-    if points.last()?.temperature is some(before) {
-      if reading.temperature > before { break }
-      if reading.temperature == before { _ = points.pop() }
-    }
+fn Cooling.steepest_from(self, start: Int) -> Span? {
+  var steepest: Span? = none
+  @each_span_from(start, span => {
+    if not (steepest is some(best) and best.least >= span.least) { steepest = span }
+  })
 
-    points.push(Point {
-      temperature: reading.temperature,
-      mean: reading.mean(),
-      error: reading.error(),
-    })
-  }
-
-  points
+  steepest
 }
 
-// Small steps are lost in the noise, so this also spans 2, 4, 8 and more of them.
-fn spans_of(points: [Point]) -> List<Span> {
-  errors = margin(points.size * points.size.bit_width())
-  var spans = List<Span>(), gap = 1
-  while gap < points.size {
-    for from in 0..points.size - gap {
-      (warm, cold) = (points[from], points[from + gap])
+// Small steps are lost in the noise, so this also spans 2, 4, 8 and more of them. A long schedule
+// has too many spans to keep.
+fn Cooling.each_span_from(self, start: Int, visit: fn(Span)) {
+  errors = margin(@points.size * @points.size.bit_width())
+  var gap = 1
+  while start + gap < @points.size {
+    for from in start..@points.size - gap {
+      (warm, cold) = (@points[from], @points[from + gap])
       rise = cold.mean - warm.mean
       doubt = errors * warm.error.hypot(cold.error)
       drop = F64((warm.temperature - cold.temperature).units)
-      spans.push(Span {
+      visit(Span {
         from,
         to: from + gap,
         least: (rise - doubt) / drop,
@@ -73,8 +89,6 @@ fn spans_of(points: [Point]) -> List<Span> {
 
     gap *= 2
   }
-
-  spans
 }
 
 // Returns how many standard errors a slope is trusted to within. Three will do for one span, but

@@ -1,5 +1,11 @@
 import random
 
+fn find(readings: [Reading]) -> Finding {
+  var cooling = Cooling.new()
+  for reading in readings { cooling.add(reading) }
+  cooling.find(314.1)
+}
+
 // Each reading has a standard error of about 0.001.
 fn find_in(curve: [(Int, F64)]) -> Finding {
   readings = curve.map(((kelvins, mean)) => Reading {
@@ -7,7 +13,7 @@ fn find_in(curve: [(Int, F64)]) -> Finding {
     clumping: List.filled_by(64, i => mean + if i % 2 == 0 { 0.008 } else { -0.008 }),
   })
 
-  find(readings, 314.1)
+  find(readings)
 }
 
 const s_curve: List<(Int, F64)> = [(400, 0.2), (350, 0.25), (300, 0.35), (250, 0.6), (200, 0.75)]
@@ -57,7 +63,7 @@ fn find_with_noise(steps: Int, seed: u64, curve: fn(F64) -> F64) -> Finding {
     })
   }
 
-  find(readings, 314.1)
+  find(readings)
 }
 
 // Noise can always win by a fluke, so these two have fixed seeds.
