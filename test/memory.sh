@@ -3,10 +3,7 @@
 set -eu
 
 peak_kib() {
-  python3 -c '
-import resource, subprocess, sys
-subprocess.run(sys.argv[1:], check=True, stdout=subprocess.DEVNULL)
-print(resource.getrusage(resource.RUSAGE_CHILDREN).ru_maxrss)' "$PROGRAM" "$@"
+  env time -f %M -o kib "$PROGRAM" "$@" > /dev/null && cat kib
 }
 
 # Every stage may cost a few numbers, but not a picture or a reading of each sample.
