@@ -104,6 +104,14 @@ test "--out never replaces an earlier run" with scenarios {
   })
 }
 
+test "--out keeps an earlier run's pictures after its CSV has been moved" with scenarios {
+  with_tool(() => {
+    write_file("earlier/001-0K.png", "hours of work")
+    _ = run_command("--size 3 --schedule 0@1 --out earlier")
+    expect read_file("earlier/001-0K.png") == "hours of work"
+  })
+}
+
 // One sample of `--size 4 --fraction 0.25 --seed 9 --schedule 400@2,150@1`, in the plain version,
 // after each stage.
 fn plain_stages(sample: Sample) -> [Crystal; 2] {
