@@ -1,5 +1,7 @@
 // These tests run the real main on a simulated machine.
-import server/scenarios { CommandResult, read_file, read_file_bytes, run_command, write_file }
+import server/scenarios {
+  CommandResult, read_file, read_file_bytes, remove_file, run_command, write_file,
+}
 import ./choices { Choices }
 import ./lattice { Lattice }
 import ./physics { Chances }
@@ -109,6 +111,30 @@ test "--out keeps an earlier run's pictures after its CSV has been moved" with s
     write_file("earlier/001-0K.png", "hours of work")
     _ = run_command("--size 3 --schedule 0@1 --out earlier")
     expect read_file("earlier/001-0K.png") == "hours of work"
+  })
+}
+
+test "--out refuses a folder just when some of an earlier run is left in it" with scenarios {
+  names = ["clumping.csv", "001-1000000K.png", "002-0.5K.png"].map(name => "run/{name}")
+  is_left = [each(false, true), each(false, true), each(false, true)]
+  with_tool(() => {
+    for name in ["notes.txt", "plot.png", "300K.png", "2027-film-300K.png"] {
+      write_file("run/{name}", "my own")
+    }
+
+    expect run_command("--size 3 --schedule 1000000@1,0.5@1 --out run").exit_code == 0
+    for i, name in names {
+      if not is_left[i] { remove_file(name) }
+    }
+
+    before = names.map(name => read_file_bytes(name))
+    again = run_command("--size 3 --schedule 1000000@1 --seed 2 --out run")
+    if is_left.has(true) {
+      expect again.exit_code == 1 and again.stdout == "" and again.stderr.contains("exists")
+      expect names.map(name => read_file_bytes(name)) == before
+    } else {
+      expect again.exit_code == 0
+    }
   })
 }
 
