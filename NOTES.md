@@ -36,7 +36,8 @@ SPEC.md is a short brief. These are the choices that the owner is most likely to
 - Pictures show the slice at z = 0. The terminal has up to four stages, evenly spaced from the first
   to the last, and at most a corner of 36 by 36 sites. The PNGs have whole slices, with samples 0 to
   7 in the top row.
-- `--out` saves each stage as it ends, and refuses a folder that already has a clumping.csv.
+- `--out` saves each stage as it ends, and refuses a folder that already has a clumping.csv or a
+  stage's picture.
 - Times go to standard error, and cover only the sweeps. `--compare` times the plain version with
   random numbers and an order of its own, since replaying a sample's would slow it unfairly.
 - The exit code is 2 for a bad option, and 1 if the results can't be saved.

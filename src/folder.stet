@@ -2,17 +2,21 @@
 import io
 import ./experiment { Reading }
 import ./lattice { Lattice }
-import ./physics { sample_count }
+import ./physics { Thousandths, sample_count }
 import ./pictures
 import ./report
 import ./schedule { Stage }
 
 pub type Folder { path: Path, stages_saved: Int = 0 }
 
-// Fails if the folder has an earlier run's results, which may have taken hours.
+// Fails if the folder has any of an earlier run's results, which may have taken hours.
 pub fn Folder.create(path: Path) -> Folder {
   samples = List.filled_by(sample_count, sample => "sample_{sample}").join(",")
   io.make_folders(path)
+  for name in io.list_names(path) {
+    if is_picture_name(name) { fail io.error("{path}/{name}", :exists) }
+  }
+
   io.save_new("{path}/clumping.csv", "stage,kelvin,sweeps,clumping,error,{samples}\n")
   Folder { path }
 }
@@ -20,10 +24,21 @@ pub fn Folder.create(path: Path) -> Folder {
 pub fn Folder.add(edit self, stage: Stage, reading: Reading, lattice: Lattice) {
   number = @stages_saved + 1
   kelvins = report.short(stage.temperature)
-  name = "{number.zero_pad(3)}-{kelvins}K.png"
+  name = picture_name(number, stage.temperature)
   io.save_with("{@path}/{name}", add => pictures.write_sheet(lattice, add))
 
   values = ([reading.mean(), reading.error()] + reading.clumping).map(value => value.to_fixed(8))
   io.append_lines("{@path}/clumping.csv", "{number},{kelvins},{stage.sweeps},{values.join(",")}\n")
   @stages_saved = number
+}
+
+fn picture_name(stage_number: Int, temperature: Thousandths) -> Text {
+  "{stage_number.zero_pad(3)}-{report.short(temperature)}K.png"
+}
+
+fn is_picture_name(name: Str) -> Bool {
+  (digits, some(kelvins)) = name.trim_suffix("K.png").cut('-') else return false
+  digits.to_int() is some(number)
+    and Thousandths.read(kelvins) is some(temperature)
+    and name == picture_name(number, temperature)
 }
