@@ -9,6 +9,14 @@ SPEC.md is a short brief. These are the choices that the owner is most likely to
 - **Which swaps are accepted?** Kawasaki's rule: a swap that changes the energy by ΔE has a chance
   of 1 / (1 + exp(ΔE / kT)). Metropolis's rule has the same equilibrium, but it always accepts a
   swap that costs nothing, so lone atoms would march in step with the order of the sweep.
+- **Should uneven sweeps give a point of separation?** They do, and a stage that has far more than
+  its neighbors can draw the point to itself. `--fraction 0.01 --schedule 310@0,305@0,300:280:5`
+  gives 305 to 300 K, where that mix only settles. The other choice is to give no point unless every
+  stage has the same sweeps.
+- **Should a schedule that heats first give one?** It doesn't, so `--schedule 300,500:100:20` shows
+  no clear point. The other choice is to use the longest cooling, or the last.
+- **Should pictures sort by name past 999 stages?** Their numbers have at least three digits, so
+  1000 sorts before 101. The other choice is to pad them all to the length of the last.
 
 ## Rules that must always hold
 1. Every sample keeps exactly its starting number of each ingredient, which is the number I asked for.

@@ -47,6 +47,9 @@ A small crystal, or one that's cooled quickly, separates late, so the reported t
 low. Raise `--size` and `--sweeps` until they stop moving. The error doesn't include that lag, and
 a sweep isn't a unit of real time.
 
+The point of separation comes from the schedule's first cooling, and is a wider range where the
+readings are noisy. Give each of those stages the same sweeps, or one with more may be taken for it.
+
 ## Speed
 These are for the default size and schedule, on a 2.1 GHz Xeon. The plain version has a byte for
 each site, uses one core, and offers 0.1 billion swaps a second.
