@@ -80,26 +80,24 @@ The claims compare the code with a model that makes one offer at a time, and jud
 energy of the whole crystal. It's in src/model.stet and src/course.stet. The main claims are on
 `Experiment.run`, and the longer proofs are in src/proofs/.
 
-Proved, for every size, seed and sample:
+Proved for every size, seed and sample, apart from the gaps below:
 - Every sample starts with exactly the number of B that was asked for, and keeps it.
 - At zero temperature, with any attraction above zero, no swap raises a sample's energy.
 - After each stage, every sample equals the plain version at every site, given the same random
-  choices. That covers the adders, the verdicts at every depth, finding the neighbors, deciding a
-  line of swaps at once, and the margins.
-- The counts of atoms and of unlike bonds are right, and no carry is lost in making them. The sites
-  that are read out for pictures and for `--compare` are that sample's.
-- No two runs of planes that are under way overlap, and the work only runs out when every sweep is
-  done. The crystal comes out the same in whatever order the runs start and finish.
+  choices.
+- The counts of atoms and of unlike bonds are right. The sites that are read out for pictures and
+  for `--compare` are that sample's.
+- No two cores are given the same part of the crystal at once, and no sweep is left undone. The
+  crystal comes out the same whichever core finishes first.
 
-Where the proofs stop:
-- **From size 16 up, the cores are driven by Stet's `parallel.work_through`, which has no claims.**
-  So there, what's said above about sweeps is proved of `Agenda.act_out`, a short loop that stands
-  in for it. That calls the same three functions, in any order that cores could. That
-  `Agenda.share_out` and the library really call them like that is only tested. Below size 16, the
-  proof is of just the code that runs.
-- The model takes its table of chances from `Chances.new`, which is only proved at zero
-  temperature. It also shares the seed's starting position with the code, and the number of slabs.
-- The proofs are about calls that return. They don't show that a run never panics or hangs.
+The gaps:
+- **From size 16 up, which includes the default, the code that hands work to the cores is only
+  tested.** That's `Agenda.share_out` and Stet's `parallel.work_through`. What's said above about
+  sweeps is proved with a short loop in their place, `Agenda.act_out`, which does the same jobs in
+  any order that cores could. Below size 16, the proof is of the code that runs.
+- The model gets its chances and its random numbers in the same way as the code. So the proofs don't
+  show that the chances are right above zero temperature, or that the numbers are random.
+- The proofs don't show that a run never panics or hangs.
 
 Checked as the program runs:
 - Each job that a core hands back is one that was under way. After the sweeps, every wave has ended
@@ -116,5 +114,6 @@ Only tested:
 - The starting mix is random, the samples' random numbers are unrelated, and the errors match the
   scatter between seeds.
 - A seed still gives the same table, CSV and pictures as in the first version (test/answers.sh).
+- A stage adds less than 100 bytes to a run's memory, and `--out` leaves an earlier run alone.
 - Reading the options and the schedule, and turning the fraction into a number of B.
 - Turning the counts into clumping, and the table, the pictures, the CSV and the point of separation.
