@@ -58,6 +58,25 @@ test "measuring the starting mix doesn't hide the point of separation" with scen
   })
 }
 
+fn conclusion_of(options: Str) -> Text { run_command(options).stdout.lines().last_items(2)[0] }
+
+test "a change of sweeps isn't taken for the point of separation" with scenarios {
+  options = each(
+    "--size 16 --fraction 0.01 --schedule 310@0,305@0,300:280:5 --sweeps 100",
+    "--size 12 --schedule 500:200:50@5,150@1000,100:50:50@5",
+  )
+  with_tool(() => {
+    expect conclusion_of(options) == "This schedule shows no clear point of separation."
+  })
+}
+
+test "heating first doesn't hide the point of separation" with scenarios {
+  with_tool(() => {
+    expect conclusion_of("--size 12 --schedule 300,500:100:50 --sweeps 100")
+      == "The ingredients separated fastest between 250 K and 200 K."
+  })
+}
+
 test "options that make no sense are refused" with scenarios {
   with_tool(() => {
     expect run_command("--size 2") == refusal("--size: has to be from 3 to 1024")
