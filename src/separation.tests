@@ -1,20 +1,32 @@
 import random
+import ./schedule { Stage }
 
-fn find(readings: [Reading]) -> Finding {
+data Measured { stage: Stage, reading: Reading }
+
+fn find_in_run(run: [Measured]) -> Finding {
   var cooling = Cooling.new()
-  for reading in readings { cooling.add(reading) }
+  for measured in run { cooling.add(measured.reading) }
   cooling.find(314.1)
 }
 
+fn with_sweeps(readings: [Reading], sweeps: Int) -> List<Measured> {
+  readings.map(reading => Measured {
+    stage: Stage { temperature: reading.temperature, sweeps },
+    reading,
+  })
+}
+
+fn find(readings: [Reading]) -> Finding { find_in_run(with_sweeps(readings, 500)) }
+
 // Each reading has a standard error of about 0.001.
-fn find_in(curve: [(Int, F64)]) -> Finding {
-  readings = curve.map(((kelvins, mean)) => Reading {
+fn readings_of(curve: [(Int, F64)]) -> List<Reading> {
+  curve.map(((kelvins, mean)) => Reading {
     temperature: Kelvin.units(1000 * kelvins),
     clumping: List.filled_by(64, i => mean + if i % 2 == 0 { 0.008 } else { -0.008 }),
   })
-
-  find(readings)
 }
+
+fn find_in(curve: [(Int, F64)]) -> Finding { find(readings_of(curve)) }
 
 const s_curve: List<(Int, F64)> = [(400, 0.2), (350, 0.25), (300, 0.35), (250, 0.6), (200, 0.75)]
 
@@ -48,6 +60,54 @@ test "nothing that happens while it's too warm makes or hides a peak" (warm: Lis
   start = List.filled_by(warm.size, i => (400 + warm.size - i, 0.2 * F64(warm[i]) / 255.0))
   expect find_in(start + s_curve) == :between(300, 250)
   expect find_in(start + s_curve.map(((kelvins, _)) => (kelvins, 0.2))) == :unclear
+}
+
+type Few = Int where 0 <= it <= 2
+type Part = whole | warm_end | cold_end | one_stage
+
+// Some of the S curve, which may be moved colder or higher. With so few choices, the next piece
+// often has the same sweeps, repeats a temperature or finishes the S.
+data Piece { part: Part, colder: Few, higher: Few, sweeps: Few }
+
+fn Piece.run(self) -> List<Measured> {
+  curve = match @part {
+    :whole => s_curve[..]
+    :warm_end => s_curve[..3]
+    :cold_end => s_curve[2..]
+    :one_stage => s_curve[4..]
+  }
+
+  moved = curve.map(((kelvins, mean)) => (kelvins - 50 * @colder, mean + 0.1 * F64(@higher)))
+  with_sweeps(readings_of(moved), @sweeps)
+}
+
+fn coolings_of(run: [Measured]) -> List<List<Measured>> {
+  var coolings = List<List<Measured>>()
+  for i, measured in run {
+    begins = i == 0
+      or measured.stage.temperature > run[i - 1].stage.temperature
+      or measured.stage.sweeps != run[i - 1].stage.sweeps
+    if begins { coolings.push([]) }
+    coolings[coolings.size - 1].push(measured)
+  }
+
+  coolings
+}
+
+test "a run's point is that of the earliest cooling that has one by itself" (pieces: List<Piece>) {
+  run = pieces.flat_map(piece => piece.run())
+  findings = coolings_of(run).map(cooling => find_in_run(cooling))
+  expect find_in_run(run) == (findings.first_where(finding => finding != :unclear) else :unclear)
+}
+
+test "a peak that takes two coolings to make is no point" {
+  cut = each(1..s_curve.size)
+  (first, second) = each((0, 500), (500, 501), (500, 499))
+  readings = readings_of(s_curve)
+  run = with_sweeps(readings[..cut], first) + with_sweeps(readings[cut..], second)
+
+  // The peak needs the last four stages.
+  expect find_in_run(run) == if cut == 1 { Finding.between(300, 250) } else { :unclear }
 }
 
 // Cools from 300 K to 100 K. Each sample scatters around the curve, which gives a mean a standard
