@@ -9,12 +9,6 @@ SPEC.md is a short brief. These are the choices that the owner is most likely to
 - **Which swaps are accepted?** Kawasaki's rule: a swap that changes the energy by ΔE has a chance
   of 1 / (1 + exp(ΔE / kT)). Metropolis's rule has the same equilibrium, but it always accepts a
   swap that costs nothing, so lone atoms would march in step with the order of the sweep.
-- **Should uneven sweeps give a point of separation?** They do, and a stage that has far more than
-  its neighbors can draw the point to itself. `--fraction 0.01 --schedule 310@0,305@0,300:280:5`
-  gives 305 to 300 K, where that mix only settles. The other choice is to give no point unless every
-  stage has the same sweeps.
-- **Should a schedule that heats first give one?** It doesn't, so `--schedule 300,500:100:20` shows
-  no clear point. The other choice is to use the longest cooling, or the last.
 - **Should pictures sort by name past 999 stages?** Their numbers have at least three digits, so
   1000 sorts before 101. The other choice is to pad them all to the length of the last.
 
@@ -26,6 +20,8 @@ SPEC.md is a short brief. These are the choices that the owner is most likely to
 5. The temperature means what it says: left long enough, a sample follows Boltzmann's distribution.
 6. The same options give me the same results, on any number of cores.
 7. The numbers and pictures that I'm shown are those of the crystal that was simulated.
+8. The two temperatures of a reported point come from one cooling, and no rise in clumping from one
+   cooling into the next counts toward it.
 
 ## Other rules
 - The number of B is the fraction of the sites, rounded to the nearest atom. A fraction that leaves
@@ -36,9 +32,9 @@ SPEC.md is a short brief. These are the choices that the owner is most likely to
 - At zero temperature, a swap that lowers the energy is always accepted, and one that leaves it level
   is accepted half of the time. With no attraction, every swap is level.
 - Chances are rounded down to a multiple of 2^-32.
-- The point of separation is where clumping rose fastest per degree, before the schedule first heats.
-  It's only given if the rise was clearly slower both before and after. "Clearly" allows for the
-  number of steps, so noise is no likelier to pass for a peak when they're fine.
+- A cooling's point of separation is where its clumping rose fastest per degree. It's only clear if
+  the rise was clearly slower both before and after, in that cooling. "Clearly" allows for the
+  cooling's number of steps, so noise is no likelier to pass for a peak when they're fine.
 - That point has to reach below an even mix's critical temperature. If the fastest rise is warmer,
   as when the random mix first settles, the point is looked for among the stages that follow it.
 - Pictures show the slice at z = 0. The terminal has up to four stages, evenly spaced from the first

@@ -47,8 +47,17 @@ A small crystal, or one that's cooled quickly, separates late, so the reported t
 low. Raise `--size` and `--sweeps` until they stop moving. The error doesn't include that lag, and
 a sweep isn't a unit of real time.
 
-The point of separation comes from the schedule's first cooling, and is a wider range where the
-readings are noisy. Give each of those stages the same sweeps, or one with more may be taken for it.
+The point of separation comes from one *cooling*. A new cooling begins at each stage that's warmer
+than the stage before it, or has a different number of sweeps. It doesn't matter where the commas
+are, or whether the number came from `@` or `--sweeps`. Each cooling is judged on its own readings
+alone, and where it repeats a temperature, the last reading counts. The point is that of the earliest
+cooling that has a clear one, and is a wider range where the readings are noisy. If none has, there's
+no clear point.
+
+- Keep the same sweeps from well above the point to well below it. `500:240:20,220:100:20@3000`
+  changes them too near the point, and shows none.
+- A later cooling starts from whatever the earlier stages left, and not from a fresh mix. If they
+  left clumps, heat for long enough to dissolve them.
 
 ## Speed
 These are for the default size and schedule, on a 2.1 GHz Xeon. The plain version has a byte for

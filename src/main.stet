@@ -7,7 +7,7 @@ import ./physics { Attraction, Edge, Sample }
 import ./pictures { Snapshot }
 import ./report
 import ./schedule { Schedule, Sweeps }
-import ./separation { Cooling }
+import ./separation { Search }
 
 type Fraction = F64 where 0.0 < it < 1.0, "has to be between 0 and 1"
 
@@ -58,7 +58,8 @@ fn cool(options: Options, setup: Setup, stages: Schedule) {
   var saved: Folder? = if options.out is some(out) { Folder.create(out.path()) } else { none }
   show(report.heading(setup))
   var experiment = Experiment.new(setup), time = 0s
-  var cooling = Cooling.new(), snapshots = List<Snapshot>(), stages_done = 0
+  var search = Search.new(physics.critical_temperature(setup.attraction))
+  var snapshots = List<Snapshot>(), stages_done = 0
   to_draw = pictures.stages_to_draw(stages.stage_count())
   var comparison: Comparison? = if options.compare {
     Comparison.new(experiment, options.sample)
@@ -74,7 +75,7 @@ fn cool(options: Options, setup: Setup, stages: Schedule) {
     reading = experiment.measure(stage.temperature)
     show(report.row(reading))
     if edit saved is some(out) { out.add(stage, reading, experiment.lattice) }
-    cooling.add(reading)
+    search.add(stage, reading)
     if to_draw.has(stages_done) {
       snapshots.push(Snapshot.new(experiment.lattice, options.sample, stage.temperature))
     }
@@ -86,8 +87,7 @@ fn cool(options: Options, setup: Setup, stages: Schedule) {
   })
 
   show("\n{pictures.gallery(snapshots, options.sample, setup.edge)}")
-  finding = cooling.find(physics.critical_temperature(setup.attraction))
-  show("\n{report.conclusion(setup, finding)}")
+  show("\n{report.conclusion(setup, search.finding())}")
   if options.compare {
     show("\nSample {options.sample} matched the plain version at every site, after every stage.")
   }

@@ -77,6 +77,19 @@ test "heating first doesn't hide the point of separation" with scenarios {
   })
 }
 
+test "a cooling has its point wherever it is in the schedule, and however it's written"
+    with scenarios {
+  (stages, range) = each(
+    ("500@300,450:100:50,0@10", "300 K and 200 K"),
+    ("500:100:50@10,500:100:50@300", "250 K and 150 K"),
+    ("500:250:50,250:100:25@100", "300 K and 225 K"),
+  )
+  with_tool(() => {
+    expect conclusion_of("--size 12 --schedule {stages} --sweeps 100")
+      == "The ingredients separated fastest between {range}."
+  })
+}
+
 test "options that make no sense are refused" with scenarios {
   with_tool(() => {
     expect run_command("--size 2") == refusal("--size: has to be from 3 to 1024")

@@ -2,11 +2,21 @@
 // fastest, and then slows again, as the crystal comes apart. That's the peak of its heat capacity.
 import ./experiment { Reading }
 import ./physics { Kelvin }
+import ./schedule { Stage }
 
 pub type Finding = between(warmer: Kelvin, colder: Kelvin) | unclear
 
-// The last reading at each temperature, up to where the schedule first heats the crystal.
-pub type Cooling { points: List<Point> = [], has_ended: Bool = false }
+// Looks for the earliest cooling that has a clear point. It keeps only the cooling that's under
+// way, and the finding of those before it.
+pub type Search {
+  critical_kelvins: F64,
+  last_stage: Stage? = none,
+  cooling: Cooling = Cooling {},
+  earlier_finding: Finding = :unclear,
+}
+
+// The last reading at each temperature of one cooling.
+type Cooling { points: List<Point> = [] }
 
 data Point { temperature: Kelvin, mean: F64, error: F64 }
 
@@ -14,19 +24,30 @@ data Point { temperature: Kelvin, mean: F64, error: F64 }
 // one.
 data Span { from: Int, to: Int, least: F64, most: F64 }
 
-pub fn Cooling.new() -> Cooling { Cooling {} }
+pub fn Search.new(critical_kelvins: F64) -> Search { Search { critical_kelvins } }
 
-pub fn Cooling.add(edit self, reading: Reading) {
-  if @has_ended { return }
-  if @points.last()?.temperature is some(before) {
-    if reading.temperature > before {
-      @has_ended = true
-      return
-    }
-
-    if reading.temperature == before { _ = @points.pop() }
+pub fn Search.add(edit self, stage: Stage, reading: Reading) {
+  if @last_stage is some(before) and begins_cooling(stage, before) {
+    @earlier_finding = @finding()
+    @cooling = Cooling {}
   }
 
+  @cooling.add(reading)
+  @last_stage = stage
+}
+
+pub fn Search.finding(self) -> Finding {
+  if @earlier_finding is :unclear { @cooling.find(@critical_kelvins) } else { @earlier_finding }
+}
+
+// Clumping also rises with the time that it's given, so stages with different sweeps can't be
+// compared.
+fn begins_cooling(stage: Stage, before: Stage) -> Bool {
+  stage.temperature > before.temperature or stage.sweeps != before.sweeps
+}
+
+fn Cooling.add(edit self, reading: Reading) {
+  if @points.last()?.temperature == reading.temperature { _ = @points.pop() }
   @points.push(Point {
     temperature: reading.temperature,
     mean: reading.mean(),
@@ -35,12 +56,12 @@ pub fn Cooling.add(edit self, reading: Reading) {
 }
 
 // A peak only counts if the rise is clearly slower both before and after it.
-pub fn Cooling.find(self, critical_kelvins: F64) -> Finding {
+fn Cooling.find(self, critical_kelvins: F64) -> Finding {
   var start = 0
   var peak = @steepest_from(start) else return :unclear
 
-  // Nothing separates above the critical temperature. A peak there is the random mix settling, or
-  // comes of uneven numbers of sweeps, so only what follows it counts.
+  // Nothing separates above the critical temperature. A peak there is the crystal settling from
+  // how the cooling found it, so only what follows it counts.
   while F64(@points[peak.to].temperature.units) / 1000.0 >= critical_kelvins {
     start = peak.to
     peak = @steepest_from(start) else return :unclear

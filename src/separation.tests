@@ -1,12 +1,11 @@
 import random
-import ./schedule { Stage }
 
 data Measured { stage: Stage, reading: Reading }
 
 fn find_in_run(run: [Measured]) -> Finding {
-  var cooling = Cooling.new()
-  for measured in run { cooling.add(measured.reading) }
-  cooling.find(314.1)
+  var search = Search.new(314.1)
+  for measured in run { search.add(measured.stage, measured.reading) }
+  search.finding()
 }
 
 fn with_sweeps(readings: [Reading], sweeps: Int) -> List<Measured> {
