@@ -170,6 +170,18 @@ test "--out refuses a folder just when some of an earlier run is left in it" wit
   })
 }
 
+test "--out refuses an earlier run's picture, however long that run was" with scenarios {
+  number = each("001", "999", "0001", "0999", "1000", "01000", "10000", "0000000001")
+  name = "{number}-1000K.png"
+  with_tool(() => {
+    write_file("film/{name}", "an earlier picture")
+    run = run_command("--size 3 --schedule 300@1 --out film")
+    expect run.exit_code == 1 and run.stdout == "" and run.stderr.contains(name)
+    expect read_file("film/{name}") == "an earlier picture"
+    expect read_file("film/clumping.csv") is none
+  })
+}
+
 // One sample of `--size 4 --fraction 0.25 --seed 9 --schedule 400@2,150@1`, in the plain version,
 // after each stage.
 fn plain_stages(sample: Sample) -> [Crystal; 2] {
