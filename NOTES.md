@@ -9,8 +9,6 @@ SPEC.md is a short brief. These are the choices that the owner is most likely to
 - **Which swaps are accepted?** Kawasaki's rule: a swap that changes the energy by ΔE has a chance
   of 1 / (1 + exp(ΔE / kT)). Metropolis's rule has the same equilibrium, but it always accepts a
   swap that costs nothing, so lone atoms would march in step with the order of the sweep.
-- **Should pictures sort by name past 999 stages?** Their numbers have at least three digits, so
-  1000 sorts before 101. The other choice is to pad them all to the length of the last.
 
 ## Rules that must always hold
 1. Every sample keeps exactly its starting number of each ingredient, which is the number I asked for.
@@ -22,6 +20,7 @@ SPEC.md is a short brief. These are the choices that the owner is most likely to
 7. The numbers and pictures that I'm shown are those of the crystal that was simulated.
 8. The two temperatures of a reported point come from one cooling, and no rise in clumping from one
    cooling into the next counts toward it.
+9. `--out` never overwrites an earlier run's results, or mixes with them.
 
 ## Other rules
 - The number of B is the fraction of the sites, rounded to the nearest atom. A fraction that leaves
@@ -41,7 +40,7 @@ SPEC.md is a short brief. These are the choices that the owner is most likely to
   to the last, and at most a corner of 36 by 36 sites. The PNGs have whole slices, with samples 0 to
   7 in the top row.
 - `--out` saves each stage as it ends, and refuses a folder that already has a clumping.csv or a
-  stage's picture.
+  stage's picture, however far its number was padded.
 - Times go to standard error, and cover only the sweeps. `--compare` times the plain version with
   random numbers and an order of its own, since replaying a sample's would slow it unfairly.
 - The exit code is 2 for a bad option, and 1 if the results can't be saved.

@@ -36,6 +36,9 @@ Two more to try:
 | `--compare` | | Checks that sample against the plain one-sample version after each stage, and times both |
 | `--out` | | A folder for clumping.csv, which has every sample's readings, and a PNG of all 64 slices at each stage (B is dark) |
 
+A picture is named for its stage and temperature, as in 001-500K.png. The numbers are padded to the
+length of the run's last one, and to three digits at least, so the pictures sort in order.
+
 ## Reading the results
 The crystal is simple cubic, and its faces wrap around. Neighbors swap by Kawasaki's rule, with a
 chance of 1 / (1 + exp(ΔE / kT)). Each sample has its own start and its own random numbers.

@@ -7,10 +7,10 @@ import ./pictures
 import ./report
 import ./schedule { Stage }
 
-pub type Folder { path: Path, stages_saved: Int = 0 }
+pub type Folder { path: Path, stage_count: Int, stages_saved: Int = 0 }
 
 // Fails if the folder has any of an earlier run's results, which may have taken hours.
-pub fn Folder.create(path: Path) -> Folder {
+pub fn Folder.create(path: Path, stage_count: Int) -> Folder {
   samples = List.filled_by(sample_count, sample => "sample_{sample}").join(",")
   io.make_folders(path)
   for name in io.list_names(path) {
@@ -18,13 +18,13 @@ pub fn Folder.create(path: Path) -> Folder {
   }
 
   io.save_new("{path}/clumping.csv", "stage,kelvin,sweeps,clumping,error,{samples}\n")
-  Folder { path }
+  Folder { path, stage_count }
 }
 
 pub fn Folder.add(edit self, stage: Stage, reading: Reading, lattice: Lattice) {
   number = @stages_saved + 1
   kelvins = report.short(stage.temperature)
-  name = picture_name(number, stage.temperature)
+  name = picture_name(number, "{@stage_count}".size, stage.temperature)
   io.save_with("{@path}/{name}", add => pictures.write_sheet(lattice, add))
 
   values = ([reading.mean(), reading.error()] + reading.clumping).map(value => value.to_fixed(8))
@@ -32,13 +32,15 @@ pub fn Folder.add(edit self, stage: Stage, reading: Reading, lattice: Lattice) {
   @stages_saved = number
 }
 
-fn picture_name(stage_number: Int, temperature: Thousandths) -> Text {
-  "{stage_number.zero_pad(3)}-{report.short(temperature)}K.png"
+// `width` is the length of the run's last stage number, so that its pictures sort by name.
+fn picture_name(stage_number: Int, width: Int, temperature: Thousandths) -> Text {
+  "{stage_number.zero_pad(max(width, 3))}-{report.short(temperature)}K.png"
 }
 
+// The run that saved it may have had any number of stages.
 fn is_picture_name(name: Str) -> Bool {
   (digits, some(kelvins)) = name.trim_suffix("K.png").cut('-') else return false
   digits.to_int() is some(number)
     and Thousandths.read(kelvins) is some(temperature)
-    and name == picture_name(number, temperature)
+    and name == picture_name(number, digits.size, temperature)
 }

@@ -55,7 +55,12 @@ fn show(lines: Str) {
 }
 
 fn cool(options: Options, setup: Setup, stages: Schedule) {
-  var saved: Folder? = if options.out is some(out) { Folder.create(out.path()) } else { none }
+  var saved: Folder? = if options.out is some(out) {
+    Folder.create(out.path(), stages.stage_count())
+  } else {
+    none
+  }
+
   show(report.heading(setup))
   var experiment = Experiment.new(setup), time = 0s
   var search = Search.new(physics.critical_temperature(setup.attraction))
