@@ -90,6 +90,23 @@ test "a cooling has its point wherever it is in the schedule, and however it's w
   })
 }
 
+test "the table has no minus zero" with scenarios {
+  with_tool(() => {
+    run = run_command("--size 12 --schedule 300@0 --seed 136")
+    expect run.stdout.lines()[4] == "      300    0.0000  0.0016"
+  })
+}
+
+// At this size, a sample with just a random mix's number of unlike bonds comes to about -2e-16.
+test "the CSV has no minus zero" with scenarios {
+  with_tool(() => {
+    _ = run_command("--size 11 --schedule 300@0 --seed 3 --out a")
+    cells = (read_file("a/clumping.csv") else "").lines()[1].split(',').list()
+    expect not cells.has("-0.00000000") and cells.has("0.00000000")
+    expect cells.any(cell => cell.starts_with("-0.0"))
+  })
+}
+
 test "options that make no sense are refused" with scenarios {
   with_tool(() => {
     expect run_command("--size 2") == refusal("--size: has to be from 3 to 1024")
