@@ -27,7 +27,8 @@ pub fn Folder.add(edit self, stage: Stage, reading: Reading, lattice: Lattice) {
   name = picture_name(number, "{@stage_count}".size, stage.temperature)
   io.save_with("{@path}/{name}", add => pictures.write_sheet(lattice, add))
 
-  values = ([reading.mean(), reading.error()] + reading.clumping).map(value => value.to_fixed(8))
+  values =
+    ([reading.mean(), reading.error()] + reading.clumping).map(value => report.fixed(value, 8))
   io.append_lines("{@path}/clumping.csv", "{number},{kelvins},{stage.sweeps},{values.join(",")}\n")
   @stages_saved = number
 }

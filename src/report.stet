@@ -18,8 +18,8 @@ pub fn heading(setup: Setup) -> Text {
 pub fn row(reading: Reading) -> Text {
   mean = reading.mean()
   numbers = short(reading.temperature).pad_start(9)
-    + mean.to_fixed(4).pad_start(10)
-    + reading.error().to_fixed(4).pad_start(8)
+    + fixed(mean, 4).pad_start(10)
+    + fixed(reading.error(), 4).pad_start(8)
   "{numbers}  {bar(mean)}".trim_end()
 }
 
@@ -48,6 +48,13 @@ pub fn race(time: Duration, plain_time: Duration) -> Text {
 fn seconds(time: Duration) -> Text { "{time.float_seconds().to_fixed(2)} s" }
 
 pub fn short(number: Thousandths) -> Text { number.text().without_trailing_zeros() }
+
+// A number that rounds to zero has no sign. Calling `round_to` first would also drop it, but could
+// change the last digit of other numbers.
+pub fn fixed(number: F64, places: Int) -> Text {
+  digits = number.abs().to_fixed(places)
+  if number < 0.0 and digits.to_float() != 0.0 { "-{digits}" } else { digits }
+}
 
 // Draws a share to an eighth of a character. A mix that's slightly below 0 by chance gets no bar.
 fn bar(share: F64) -> Text {
