@@ -1,14 +1,7 @@
 # Notes
 
 ## Open questions
-SPEC.md is a short brief. These are the choices that the owner is most likely to want changed.
-- **Which crystal?** It's simple cubic, with six neighbors to a site, and its faces wrap around.
-- **What is "attraction strength"?** It's how much lower the energy of a pair of like neighbors is
-  than that of an unlike pair, in meV. Temperatures are in kelvins. A negative attraction would
-  order the ingredients and not separate them, so it's refused.
-- **Which swaps are accepted?** Kawasaki's rule: a swap that changes the energy by ΔE has a chance
-  of 1 / (1 + exp(ΔE / kT)). Metropolis's rule has the same equilibrium, but it always accepts a
-  swap that costs nothing, so lone atoms would march in step with the order of the sweep.
+None.
 
 ## Rules that must always hold
 1. Every sample keeps exactly its starting number of each ingredient, which is the number I asked for.
@@ -26,6 +19,7 @@ SPEC.md is a short brief. These are the choices that the owner is most likely to
 - The number of B is the fraction of the sites, rounded to the nearest atom. A fraction that leaves
   none of one ingredient is refused.
 - A temperature is from 0 to 1,000,000 K. It and the attraction have at most three decimals.
+- A negative attraction is refused, since it would order the ingredients and not separate them.
 - A schedule may heat as well as cool. A ramp includes both of its ends, and its last step is cut
   short if need be. A stage with no sweeps only measures.
 - At zero temperature, a swap that lowers the energy is always accepted, and one that leaves it level

@@ -60,7 +60,7 @@ no clear point.
 - Keep the same sweeps from well above the point to well below it. `500:240:20,220:100:20@3000`
   changes them too near the point, and shows none.
 - A later cooling starts from whatever the earlier stages left, and not from a fresh mix. If they
-  left clumps, heat for long enough to dissolve them.
+  left clumps, heat for long enough to dissolve them, or the point may only be where they regrew.
 
 ## Speed
 These are for the default size and schedule, on a 2.1 GHz Xeon. The plain version has a byte for
@@ -128,4 +128,5 @@ Only tested:
 - A seed still gives the same table, CSV and pictures as in the first version (test/answers.sh).
 - A stage adds less than 100 bytes to a run's memory, and `--out` leaves an earlier run alone.
 - Reading the options and the schedule, and turning the fraction into a number of B.
+- The point of separation comes from one cooling, and the pictures sort in order.
 - Turning the counts into clumping, and the table, the pictures, the CSV and the point of separation.
