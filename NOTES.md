@@ -14,6 +14,10 @@ None.
 8. The two temperatures of a reported point come from one cooling, and no rise in clumping from one
    cooling into the next counts toward it.
 9. `--out` never overwrites an earlier run's results, or mixes with them.
+10. An atom counts as live exactly when it's joined to its own electrode in its own sample, however
+    long and winding the way.
+11. `--film` only looks: the crystal, its clumping, the point of separation, clumping.csv and the
+    stages' pictures are the same with it as without.
 
 ## Other rules
 - The number of B is the fraction of the sites, rounded to the nearest atom. A fraction that leaves
@@ -30,11 +34,16 @@ None.
   cooling's number of steps, so noise is no likelier to pass for a peak when they're fine.
 - That point has to reach below an even mix's critical temperature. If the fastest rise is warmer,
   as when the random mix first settles, the point is looked for among the stages that follow it.
-- Pictures show the slice at z = 0. The terminal has up to four stages, evenly spaced from the first
-  to the last, and at most a corner of 36 by 36 sites. The PNGs have whole slices, with samples 0 to
-  7 in the top row.
+- Pictures show the slice at z = 0, and side views the one at y = 0. The terminal has up to four
+  stages, evenly spaced from the first to the last, and at most a corner of 36 by 36 sites. The PNGs
+  have whole slices, with samples 0 to 7 in the top row.
 - `--out` saves each stage as it ends, and refuses a folder that already has a clumping.csv or a
-  stage's picture, however far its number was padded.
+  stage's picture, however far its number was padded. With or without `--film`, it also refuses a
+  film.csv or a side view, even one whose number has fewer than three digits.
+- A width's clumping is compared with 0.1 exactly, so rounding never decides a tie. A sample that
+  first gets there at half the size isn't capped.
+- `--reach` without `--film` is a bad option, even if it's the default. So is `--film` above size 512.
+- `--film` runs in 5 GiB at size 512, and at most doubles the default run's time.
 - Times go to standard error, and cover only the sweeps. `--compare` times the plain version with
   random numbers and an order of its own, since replaying a sample's would slow it unfairly.
 - The exit code is 2 for a bad option, and 1 if the results can't be saved.
