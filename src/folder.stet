@@ -14,7 +14,9 @@ pub fn Folder.create(path: Path, stage_count: Int) -> Folder {
   samples = List.filled_by(sample_count, sample => "sample_{sample}").join(",")
   io.make_folders(path)
   for name in io.list_names(path) {
-    if is_picture_name(name) { fail io.error("{path}/{name}", :exists) }
+    if is_picture_name(name) or is_side_view_name(name) or name == "film.csv" {
+      fail io.error("{path}/{name}", :exists)
+    }
   }
 
   io.save_new("{path}/clumping.csv", "stage,kelvin,sweeps,clumping,error,{samples}\n")
@@ -44,4 +46,9 @@ fn is_picture_name(name: Str) -> Bool {
   digits.to_int() is some(number)
     and Thousandths.read(kelvins) is some(temperature)
     and name == picture_name(number, digits.size, temperature)
+}
+
+// The added zeros let a number of one or two digits count too.
+fn is_side_view_name(name: Str) -> Bool {
+  name.strip_prefix("side-") is some(picture) and is_picture_name("00{picture}")
 }

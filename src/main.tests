@@ -199,6 +199,35 @@ test "--out refuses an earlier run's picture, however long that run was" with sc
   })
 }
 
+test "--out refuses an earlier run's film.csv or side view, and adds nothing" with scenarios {
+  name = each(
+    "film.csv",
+    "side-001-300K.png",
+    "side-0002-450K.png",
+    "side-2-0.5K.png",
+    "side-10000-0K.png",
+  )
+  with_tool(() => {
+    write_file("run/{name}", "hours of work")
+    run = run_command("--size 3 --schedule 300@1 --out run")
+    expect run.exit_code == 1 and run.stdout == "" and run.stderr.contains(name)
+    expect read_file("run/{name}") == "hours of work"
+    expect read_file("run/clumping.csv") is none and read_file_bytes("run/001-300K.png") is none
+  })
+}
+
+test "--out accepts a folder whose names only look like a film's" with scenarios {
+  with_tool(() => {
+    for name in [
+      "my-film.csv", "film.csv.txt", "side-view.png", "side-300K.png", "side--300K.png",
+    ] {
+      write_file("run/{name}", "my own")
+    }
+
+    expect run_command("--size 3 --schedule 300@1 --out run").exit_code == 0
+  })
+}
+
 // One sample of `--size 4 --fraction 0.25 --seed 9 --schedule 400@2,150@1`, in the plain version,
 // after each stage.
 fn plain_stages(sample: Sample) -> [Crystal; 2] {
