@@ -14,6 +14,15 @@ pub data Setup { edge: Edge, b_count: Int, attraction: Attraction, seed: u64 }
 
 pub fn Setup.site_count(self) -> Int { @edge * @edge * @edge }
 
+// The clumping of a sample that has this many unlike pairs of sites.
+pub fn Setup.clumping(self, unlike: Int) -> F64 {
+  // There are three pairs to a site, and each has this chance of being unlike in a random mix.
+  sites = F64(@site_count())
+  b_count = F64(@b_count)
+  unlike_chance = 2.0 * b_count * (sites - b_count) / (sites * (sites - 1.0))
+  1.0 - F64(unlike) / (3.0 * sites * unlike_chance)
+}
+
 // What the model makes of one sample in a stage.
 pub spec fn Setup.after(
   self,
@@ -90,13 +99,7 @@ pub fn Experiment.measure(self, temperature: Kelvin) -> Reading {
     panic("a sample gained or lost atoms")
   }
 
-  // There are three bonds to a site, and each has this chance of being unlike in a random mix.
-  sites = F64(@setup.site_count())
-  b_count = F64(@setup.b_count)
-  unlike_chance = 2.0 * b_count * (sites - b_count) / (sites * (sites - 1.0))
-  clumping =
-    @lattice.unlike_bonds().map(unlike => 1.0 - F64(unlike) / (3.0 * sites * unlike_chance))
-  Reading { temperature, clumping }
+  Reading { temperature, clumping: @lattice.unlike_bonds().map(unlike => @setup.clumping(unlike)) }
 }
 
 pub fn Reading.mean(self) -> F64 { @clumping.sum() / F64(sample_count) }

@@ -133,7 +133,7 @@ pub fn Lattice.unlike_bonds(self) -> Counts {
   add_up(parts)
 }
 
-fn add_up(parts: [Counts]) -> Counts {
+pub fn add_up(parts: [Counts]) -> Counts {
   claim every sample in 0..64 { result[sample] == sum_of(parts, parts.size, sample) }
 
   var counts = [0; sample_count]

@@ -1,0 +1,44 @@
+// A word for each site, in straight lines and flat layers. The lattice's own lines slant through
+// every layer, which suits the swaps but not the measuring of a film.
+import parallel
+import ./lattice { Lattice }
+import ./physics { Edge }
+import ./rows { lanes, row }
+import ./tally { Counts, Tally, line_digits, plane_digits }
+
+pub data Grid { edge: Edge, words: List<u64> } where words.size == edge * edge * edge
+
+// A bit is set where its sample holds B.
+pub fn Grid.of(crystal: Lattice) -> Grid {
+  edge = crystal.edge
+  words = parallel.filled_by(
+    edge * edge * edge,
+    i => crystal.site(i % edge, i / edge % edge, i / edge / edge),
+  )
+  Grid { edge, words }
+}
+
+pub inline fn Grid.at(self, x: Int, y: Int, z: Int) -> u64 { @words[(z * @edge + y) * @edge + x] }
+
+// Counts, for each sample, the sites (x, y, z) whose word has that sample's bit set.
+pub fn count(edge: Edge, word: pure fn(Int, Int, Int) -> u64) -> Counts {
+  lattice.add_up(parallel.filled_by(edge, z => count_in_layer(edge, (x, y) => word(x, y, z))))
+}
+
+simd fn count_in_layer(edge: Edge, word: fn(Int, Int) -> u64) -> Counts {
+  var layer = Tally<plane_digits>.new()
+  for y in 0..edge { layer.add(count_in_line(edge, x => word(x, y))) }
+
+  layer.counts()
+}
+
+inline fn count_in_line(edge: Edge, word: fn(Int) -> u64) -> Tally<line_digits> {
+  var line = Tally<line_digits>.new(), x = 0
+  while x < edge {
+    ones = row(k => if x + k < edge { word(x + k) } else { 0 })
+    line.add(tally.of_row(ones, [0; lanes], edge - x))
+    x += lanes
+  }
+
+  line
+}
