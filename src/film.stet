@@ -1,0 +1,76 @@
+// The crystal as a film, with A's electrode on the layer z = 0 and B's on the last layer.
+import ./grid { Grid }
+import ./physics { Edge }
+import ./worklist { Worklist }
+
+// A bit of `live` is set where its sample's atom is joined to its own electrode.
+pub type Film { pub readonly atoms: Grid, pub readonly live: Grid }
+
+pub fn Film.new(take atoms: Grid) -> Film {
+  live = Grid { edge: atoms.edge, words: find_live(atoms) }
+  Film { atoms, live }
+}
+
+// A site is only visited again when it has gained a sample, so a winding way costs little. The
+// passes go up and down by turns, since A mostly spreads up and B down.
+fn find_live(atoms: Grid) -> List<u64> {
+  var live = List.filled_by(atoms.words.size, site => at_electrode(atoms, site))
+  var waiting = marked_sites(live), is_upward = true
+  while not waiting.is_empty() {
+    blocks = waiting.block_count()
+    for turn in 0..blocks {
+      block = if is_upward { turn } else { blocks - 1 - turn }
+      while waiting.next_in(block) is some(site) {
+        pass_on(atoms, site, live[site], edit live, edit waiting)
+      }
+    }
+
+    is_upward = not is_upward
+  }
+
+  live
+}
+
+// The samples whose atom at this site lies in its own electrode's layer.
+inline fn at_electrode(atoms: Grid, site: Size) -> u64 {
+  layer = atoms.edge * atoms.edge
+  if site < layer { return ~atoms.words[site] }
+  if site >= atoms.words.size - layer { atoms.words[site] } else { 0 }
+}
+
+fn marked_sites(marks: [u64]) -> Worklist {
+  var marked = Worklist.new(marks.size)
+  for site, samples in marks { marked.add_if(samples != 0, site) }
+  marked
+}
+
+// In each of `samples`, marks the atoms of a site's own ingredient that are one step from it. The
+// sites that gain a mark are added to `waiting`.
+inline fn pass_on(
+  atoms: Grid,
+  site: Size,
+  samples: u64,
+  edit marks: [u64],
+  edit waiting: Worklist,
+) {
+  own = atoms.words[site]
+  for other in neighbors(site, atoms.edge) {
+    gained = samples & ~(own ^ atoms.words[other]) & ~marks[other]
+    marks[other] |= gained
+    waiting.add_if(gained != 0, other)
+  }
+}
+
+// The sites that are one step away. A step that would leave the film stays where it is.
+inline fn neighbors(site: Size, edge: Edge) -> [Size; 6] {
+  (x, y, z) = (site % edge, site / edge % edge, site / edge / edge)
+  layer = edge * edge
+  [
+    if x > 0 { site - 1 } else { site - 1 + edge },
+    if x < edge - 1 { site + 1 } else { site + 1 - edge },
+    if y > 0 { site - edge } else { site - edge + layer },
+    if y < edge - 1 { site + edge } else { site + edge - layer },
+    if z > 0 { site - layer } else { site },
+    if z < edge - 1 { site + layer } else { site },
+  ]
+}

@@ -1,0 +1,41 @@
+// The ticket's words for one sample of a film, an atom at a time. It shares nothing with film.stet.
+import ./plain { Crystal, Site }
+
+pub fn sites(crystal: Crystal) -> List<Site> {
+  var all = List<Site>()
+  plain.each_site(crystal.edge, site => all.push(site))
+  all
+}
+
+pub fn live(crystal: Crystal) -> Set<Site> {
+  at_electrode = sites(crystal)
+    .filter(site => site.z == if crystal.holds_b(site) { crystal.edge - 1 } else { 0 })
+  within(crystal, at_electrode, Int.max_value())
+}
+
+fn steps_from(site: Site, edge: Int) -> List<Site> {
+  var others = List<Site>()
+  for way in [-1, 1] {
+    others.push(Site { ..site, x: (site.x + way).floor_mod(edge) })
+    others.push(Site { ..site, y: (site.y + way).floor_mod(edge) })
+    if 0 <= site.z + way < edge { others.push(Site { ..site, z: site.z + way }) }
+  }
+
+  others
+}
+
+// The atoms that are at most `limit` steps from one of `starts`, through their own ingredient.
+fn within(crystal: Crystal, starts: [Site], limit: Int) -> Set<Site> {
+  var found = Set.of(starts), queue = Deque<(Site, Int)>()
+  for site in starts { queue.push_back((site, 0)) }
+  while queue.pop_front() is some((site, steps)) {
+    if steps == limit { continue }
+    for other in steps_from(site, crystal.edge) {
+      if crystal.holds_b(other) == crystal.holds_b(site) and found.add(other) {
+        queue.push_back((other, steps + 1))
+      }
+    }
+  }
+
+  found
+}
