@@ -1,4 +1,5 @@
 // The crystal as a film, with A's electrode on the layer z = 0 and B's on the last layer.
+import parallel
 import ./grid { Grid }
 import ./physics { Edge }
 import ./worklist { Worklist }
@@ -36,6 +37,35 @@ inline fn at_electrode(atoms: Grid, site: Size) -> u64 {
   layer = atoms.edge * atoms.edge
   if site < layer { return ~atoms.words[site] }
   if site >= atoms.words.size - layer { atoms.words[site] } else { 0 }
+}
+
+// Marks the atoms that are at most `reach` steps from a junction, through their own ingredient.
+pub fn Film.usable(self, reach: Int) -> Grid {
+  var reached = parallel.filled_by(@atoms.words.size, site => @in_junction(site))
+  var front = marked_sites(reached)
+
+  // A step reads one list and marks another, so that no mark travels twice in it.
+  var further = copy reached, gainers = Worklist.new(reached.size)
+  for _ in 0..reach {
+    if front.is_empty() { break }
+    front.drain(site => pass_on(@atoms, site, reached[site], edit further, edit gainers))
+    gainers.drain(site => {
+      reached[site] = further[site]
+      front.add_if(true, site)
+    })
+  }
+
+  Grid { edge: @atoms.edge, words: reached }
+}
+
+// The samples whose atom at this site is live, and one step from a live atom of the other kind.
+inline fn Film.in_junction(self, site: Size) -> u64 {
+  var partners: u64 = 0
+  for other in neighbors(site, @atoms.edge) {
+    partners |= (@atoms.words[site] ^ @atoms.words[other]) & @live.words[other]
+  }
+
+  partners & @live.words[site]
 }
 
 fn marked_sites(marks: [u64]) -> Worklist {

@@ -66,3 +66,32 @@ test "a step wraps around in x and y, but not in z" {
   ]
   expect film_with(4, [joined + [Site { x: 0, y: 0, z: 0 }]]).live_b(0) == Set.of(joined)
 }
+
+test "a sample's usable atoms are the plain version's" (
+  edge: SmallEdge,
+  share: u8,
+  seed: u64,
+  sample: Sample,
+) {
+  crystal = Lattice.mixed(edge, edge * edge * edge * Int(share) / 255, seed)
+  film = Film.new(Grid.of(crystal))
+  for reach in [0, 1, 3, Int.max_value()] {
+    expect marked(film.usable(reach), sample) == plain_film.usable(crystal.crystal(sample), reach)
+  }
+}
+
+fn layers(edge: Edge, from: Int, to: Int) -> List<Site> {
+  var sites = List<Site>()
+  plain.each_site(edge, site => {
+    if from <= site.z < to { sites.push(site) }
+  })
+
+  sites
+}
+
+test "each step of reach adds a layer to both slabs, unless they're on the wrong electrodes" {
+  reach = each(0..5)
+  usable = film_with(8, [layers(8, 3, 8), layers(8, 0, 3)]).usable(reach)
+  expect marked(usable, 0) == Set.of(layers(8, 2 - reach, 4 + reach))
+  expect marked(usable, 1).is_empty()
+}

@@ -13,6 +13,16 @@ pub fn live(crystal: Crystal) -> Set<Site> {
   within(crystal, at_electrode, Int.max_value())
 }
 
+pub fn usable(crystal: Crystal, reach: Int) -> Set<Site> {
+  joined = live(crystal)
+  in_junctions = joined.keys().filter(site => {
+    steps_from(site, crystal.edge)
+      .any(other => joined.has(other) and crystal.holds_b(other) != crystal.holds_b(site))
+  })
+
+  within(crystal, in_junctions, reach)
+}
+
 fn steps_from(site: Site, edge: Int) -> List<Site> {
   var others = List<Site>()
   for way in [-1, 1] {

@@ -25,3 +25,9 @@ pub inline fn Worklist.next_in(edit self, block: Int) -> Size? {
   @blocks[block] = bits & (bits - 1)
   block * block_size + bits.trailing_zeros()
 }
+
+pub inline fn Worklist.drain(edit self, visit: fn(Size)) {
+  for block in 0..@block_count() {
+    while @next_in(block) is some(site) { visit(site) }
+  }
+}
