@@ -39,6 +39,20 @@ inline fn at_electrode(atoms: Grid, site: Size) -> u64 {
   if site >= atoms.words.size - layer { atoms.words[site] } else { 0 }
 }
 
+// The samples in which A has a path from one electrode to the other, and those in which B has.
+pub fn Film.paths(self) -> (u64, u64) {
+  edge = @atoms.edge
+  var of_a: u64 = 0, of_b: u64 = 0
+  for y in 0..edge {
+    for x in 0..edge {
+      of_a |= @live.at(x, y, edge - 1) & ~@atoms.at(x, y, edge - 1)
+      of_b |= @live.at(x, y, 0) & @atoms.at(x, y, 0)
+    }
+  }
+
+  (of_a, of_b)
+}
+
 // Marks the atoms that are at most `reach` steps from a junction, through their own ingredient.
 pub fn Film.usable(self, reach: Int) -> Grid {
   var reached = parallel.filled_by(@atoms.words.size, site => @in_junction(site))
