@@ -1,13 +1,22 @@
+import big
 import cli
 import io
 import ./comparison { Comparison }
 import ./experiment { Experiment, Setup }
+import ./film { Film }
 import ./folder { Folder }
+import ./grid { Grid }
 import ./physics { Attraction, Edge, Sample }
 import ./pictures { Snapshot }
 import ./report
 import ./schedule { Schedule, Sweeps }
+import ./scores
 import ./separation { Search }
+
+const default_reach = 5
+
+// Judging a film takes several times the lattice's memory.
+const max_film_size = 512
 
 type Fraction = F64 where 0.0 < it < 1.0, "has to be between 0 and 1"
 
@@ -22,11 +31,18 @@ data Options {
   seed: u64 = 1,  // chooses the random numbers
   sample: Sample = 0,  // the sample to draw, from 0 to 63
   compare: Bool,  // check that sample against the plain version, and time both
+  film: Bool,  // judge each sample as a solar cell film, at sizes up to 512
+  reach: big.Nat?,  // with --film, the most steps from a usable atom to a junction (5 by default)
   out: cli.File?,  // a folder for a CSV of the readings, and a PNG of all 64 slices at each stage
 }
+  where film or reach is none, "--reach has no effect without --film",
+    not film or size <= max_film_size, "--film needs too much memory above --size 512"
 
 Options is cli.Cli {
-  attraction as "--attraction MEV", schedule as "--schedule LIST", out as "--out DIR"
+  attraction as "--attraction MEV",
+  schedule as "--schedule LIST",
+  reach as "--reach STEPS",
+  out as "--out DIR"
 }
 
 fn read_setup(options: Options) -> Setup {
@@ -48,6 +64,12 @@ fn read_schedule(options: Options) -> Schedule {
   }
 }
 
+// No film has a way as long as the largest Int, so a greater reach gives the same results.
+fn read_reach(options: Options) -> Int {
+  steps = options.reach else return default_reach
+  steps.decimal().to_int() else Int.max_value()
+}
+
 // Each row is shown as soon as it's known, since a run may take hours.
 fn show(lines: Str) {
   Console.print(lines)
@@ -61,7 +83,7 @@ fn cool(options: Options, setup: Setup, stages: Schedule) {
     none
   }
 
-  show(report.heading(setup))
+  show(report.heading(setup, options.film))
   var experiment = Experiment.new(setup), time = 0s
   var search = Search.new(physics.critical_temperature(setup.attraction))
   var snapshots = List<Snapshot>(), stages_done = 0
@@ -78,7 +100,13 @@ fn cool(options: Options, setup: Setup, stages: Schedule) {
     time += Clock.monotonic() - start
 
     reading = experiment.measure(stage.temperature)
-    show(report.row(reading))
+    if options.film {
+      film = Film.new(Grid.of(experiment.lattice))
+      show(report.film_row(reading, scores.measure(film, setup, read_reach(options))))
+    } else {
+      show(report.row(reading))
+    }
+
     if edit saved is some(out) { out.add(stage, reading, experiment.lattice) }
     search.add(stage, reading)
     if to_draw.has(stages_done) {

@@ -1,27 +1,51 @@
 // The words and numbers that are printed.
 import ./experiment { Reading, Setup }
 import ./physics { Thousandths, sample_count }
+import ./scores { Score }
 import ./separation { Finding }
 
 const bar_width = 50
 
-pub fn heading(setup: Setup) -> Text {
+pub fn heading(setup: Setup, has_film: Bool) -> Text {
   a_count = setup.site_count() - setup.b_count
+  last_columns = if has_film {
+    film_columns(["width", "A path", "B path", "A live", "B live", "usable"])
+  } else {
+    "  0 = mixed{"separated = 1".pad_start(bar_width - 9)}"
+  }
+
   """
     64 samples of {setup.edge} x {setup.edge} x {setup.edge} sites, each with {a_count.with_commas()} A and {setup.b_count.with_commas()} B
     Attraction {short(setup.attraction)} meV, seed {setup.seed}
 
-       kelvin  clumping   error  0 = mixed{"separated = 1".pad_start(bar_width - 9)}
+       kelvin  clumping   error{last_columns}
     """
 }
 
 pub fn row(reading: Reading) -> Text {
-  mean = reading.mean()
-  numbers = short(reading.temperature).pad_start(9)
-    + fixed(mean, 4).pad_start(10)
-    + fixed(reading.error(), 4).pad_start(8)
-  "{numbers}  {bar(mean)}".trim_end()
+  "{clumping_columns(reading)}  {bar(reading.mean())}".trim_end()
 }
+
+pub fn film_row(reading: Reading, samples: [Score]) -> Text {
+  count = F64(samples.size)
+  cap = if samples.any(score => score.width.is_capped) { ">" } else { "" }
+  clumping_columns(reading) + film_columns([
+    cap + fixed(samples.sum(score => score.width.sites) / count, 2),
+    "{samples.count(score => score.has_a_path)}",
+    "{samples.count(score => score.has_b_path)}",
+    fixed(samples.sum(score => score.a_live) / count, 4),
+    fixed(samples.sum(score => score.b_live) / count, 4),
+    fixed(samples.sum(score => score.usable) / count, 4),
+  ])
+}
+
+fn clumping_columns(reading: Reading) -> Text {
+  short(reading.temperature).pad_start(9)
+    + fixed(reading.mean(), 4).pad_start(10)
+    + fixed(reading.error(), 4).pad_start(8)
+}
+
+fn film_columns(cells: [Text]) -> Text { cells.map(cell => cell.pad_start(8)).join("") }
 
 pub fn conclusion(setup: Setup, finding: Finding) -> Text {
   found = match finding {
