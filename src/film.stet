@@ -54,12 +54,14 @@ pub fn Film.paths(self) -> (u64, u64) {
 }
 
 // Marks the atoms that are at most `reach` steps from a junction, through their own ingredient.
-pub fn Film.usable(self, reach: Int) -> Grid {
+// It reuses the memory of `live`, without which size 512 wouldn't fit in 5 GiB.
+pub fn Film.into_usable(take self, reach: Int) -> Grid {
   var reached = parallel.filled_by(@atoms.words.size, site => @in_junction(site))
   var front = marked_sites(reached)
 
   // A step reads one list and marks another, so that no mark travels twice in it.
-  var further = copy reached, gainers = Worklist.new(reached.size)
+  var further = take @live.words, gainers = Worklist.new(reached.size)
+  further.copy_from(reached)
   for _ in 0..reach {
     if front.is_empty() { break }
     front.drain(site => pass_on(@atoms, site, reached[site], edit further, edit gainers))

@@ -76,7 +76,8 @@ test "a sample's usable atoms are the plain version's" (
   crystal = Lattice.mixed(edge, edge * edge * edge * Int(share) / 255, seed)
   film = Film.new(Grid.of(crystal))
   for reach in [0, 1, 3, Int.max_value()] {
-    expect marked(film.usable(reach), sample) == plain_film.usable(crystal.crystal(sample), reach)
+    expect marked(film.into_usable(reach), sample)
+      == plain_film.usable(crystal.crystal(sample), reach)
   }
 }
 
@@ -91,7 +92,7 @@ fn layers(edge: Edge, from: Int, to: Int) -> List<Site> {
 
 test "each step of reach adds a layer to both slabs, unless they're on the wrong electrodes" {
   reach = each(0..5)
-  usable = film_with(8, [layers(8, 3, 8), layers(8, 0, 3)]).usable(reach)
+  usable = film_with(8, [layers(8, 3, 8), layers(8, 0, 3)]).into_usable(reach)
   expect marked(usable, 0) == Set.of(layers(8, 2 - reach, 4 + reach))
   expect marked(usable, 1).is_empty()
 }

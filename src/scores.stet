@@ -16,13 +16,13 @@ pub data Score {
 }
 
 // Returns the scores in order of sample.
-pub fn measure(film: Film, setup: Setup, reach: Int) -> List<Score> {
+pub fn measure(take film: Film, setup: Setup, reach: Int) -> List<Score> {
   edge = setup.edge
   width = widths.measure(film.atoms, setup)
   (a_paths, b_paths) = film.paths()
   a_live = grid.count(edge, (x, y, z) => film.live.at(x, y, z) & ~film.atoms.at(x, y, z))
   b_live = grid.count(edge, (x, y, z) => film.live.at(x, y, z) & film.atoms.at(x, y, z))
-  usable_atoms = film.usable(reach)
+  usable_atoms = film.into_usable(reach)
   usable = grid.count(edge, (x, y, z) => usable_atoms.at(x, y, z))
 
   List.filled_by(sample_count, sample => Score {

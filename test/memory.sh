@@ -21,4 +21,5 @@ failed=0
 check 100000 500:100:0.004 --size 8 --sweeps 1
 check 50000 100:500:0.008 --size 3 --sweeps 1 --compare
 check 20000 500:100:0.04,100:500:0.04 --size 36 --sweeps 0
+check 20000 500:100:0.02 --size 4 --sweeps 1 --film
 exit $failed
