@@ -6,11 +6,12 @@ import ./physics { Thousandths, sample_count }
 import ./pictures
 import ./report
 import ./schedule { Stage }
+import ./scores { Score }
 
 pub type Folder { path: Path, stage_count: Int, stages_saved: Int = 0 }
 
 // Fails if the folder has any of an earlier run's results, which may have taken hours.
-pub fn Folder.create(path: Path, stage_count: Int) -> Folder {
+pub fn Folder.create(path: Path, stage_count: Int, has_film: Bool = false) -> Folder {
   samples = List.filled_by(sample_count, sample => "sample_{sample}").join(",")
   io.make_folders(path)
   for name in io.list_names(path) {
@@ -20,6 +21,13 @@ pub fn Folder.create(path: Path, stage_count: Int) -> Folder {
   }
 
   io.save_new("{path}/clumping.csv", "stage,kelvin,sweeps,clumping,error,{samples}\n")
+  if has_film {
+    io.save_new(
+      "{path}/film.csv",
+      "stage,kelvin,sample,width,capped,a_path,b_path,a_live,b_live,usable\n",
+    )
+  }
+
   Folder { path, stage_count }
 }
 
@@ -33,6 +41,21 @@ pub fn Folder.add(edit self, stage: Stage, reading: Reading, lattice: Lattice) {
     ([reading.mean(), reading.error()] + reading.clumping).map(value => report.fixed(value, 8))
   io.append_lines("{@path}/clumping.csv", "{number},{kelvins},{stage.sweeps},{values.join(",")}\n")
   @stages_saved = number
+}
+
+// Saves how the stage that was last added would work as a film.
+pub fn Folder.add_film(self, stage: Stage, samples: [Score]) {
+  require @stages_saved > 0
+
+  var rows = ""
+  for sample, score in samples {
+    flags = [score.width.is_capped, score.has_a_path, score.has_b_path].map(flag => "{Int(flag)}")
+    shares = [score.a_live, score.b_live, score.usable].map(share => report.fixed(share, 8))
+    cells = [report.fixed(score.width.sites, 8)] + flags + shares
+    rows.add("{@stages_saved},{report.short(stage.temperature)},{sample},{cells.join(",")}\n")
+  }
+
+  io.append_lines("{@path}/film.csv", rows)
 }
 
 // `width` is the length of the run's last stage number, so that its pictures sort by name.

@@ -78,7 +78,7 @@ fn show(lines: Str) {
 
 fn cool(options: Options, setup: Setup, stages: Schedule) {
   var saved: Folder? = if options.out is some(out) {
-    Folder.create(out.path(), stages.stage_count())
+    Folder.create(out.path(), stages.stage_count(), options.film)
   } else {
     none
   }
@@ -102,12 +102,17 @@ fn cool(options: Options, setup: Setup, stages: Schedule) {
     reading = experiment.measure(stage.temperature)
     if options.film {
       film = Film.new(Grid.of(experiment.lattice))
-      show(report.film_row(reading, scores.measure(film, setup, read_reach(options))))
+      samples = scores.measure(film, setup, read_reach(options))
+      show(report.film_row(reading, samples))
+      if edit saved is some(out) {
+        out.add(stage, reading, experiment.lattice)
+        out.add_film(stage, samples)
+      }
     } else {
       show(report.row(reading))
+      if edit saved is some(out) { out.add(stage, reading, experiment.lattice) }
     }
 
-    if edit saved is some(out) { out.add(stage, reading, experiment.lattice) }
     search.add(stage, reading)
     if to_draw.has(stages_done) {
       snapshots.push(Snapshot.new(experiment.lattice, options.sample, stage.temperature))

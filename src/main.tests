@@ -1,11 +1,12 @@
 // These tests run the real main on a simulated machine.
 import server/scenarios {
-  CommandResult, read_file, read_file_bytes, remove_file, run_command, write_file,
+  CommandResult, check_concurrent, read_file, read_file_bytes, remove_file, run_command, write_file,
 }
 import ./choices { Choices }
 import ./lattice { Lattice }
 import ./physics { Chances }
 import ./plain { Crystal, Site }
+import ./plain_film
 import ./replay
 
 fn with_tool(scene: fn()) { scenarios.run(main, autostart: false, scene) }
@@ -473,5 +474,70 @@ test "--reach is any whole number from 0 up, and 5 by default" with scenarios {
       expect run_command("{options} --reach {reach}")
         == refusal("--reach must be a whole number, 0 or more")
     }
+  })
+}
+
+test "each row of film.csv is its own sample's at its own stage" with scenarios {
+  with_tool(() => {
+    _ = run_command(
+      "--film --reach 1 --size 4 --fraction 0.25 --seed 9 --schedule 400@2,150@1 --out a"
+    )
+    lines = (read_file("a/film.csv") else "").lines()
+    expect lines.size == 1 + 2 * 64
+    expect lines[0] == "stage,kelvin,sample,width,capped,a_path,b_path,a_live,b_live,usable"
+    for sample in 0..64 {
+      for stage, crystal in plain_stages(sample) {
+        (width, is_capped) = plain_film.width(crystal)
+        live = plain_film.live(crystal).keys()
+        live_a = live.filter(site => not crystal.holds_b(site))
+        live_b = live.filter(site => crystal.holds_b(site))
+        expect lines[1 + 64 * stage + sample].split(',').map(cell => "{cell}") == [
+          "{stage + 1}",
+          "{[400, 150][stage]}",
+          "{sample}",
+          width.to_fixed(8),
+          "{Int(is_capped)}",
+          "{Int(live_a.any(site => site.z == 3))}",
+          "{Int(live_b.any(site => site.z == 0))}",
+          (F64(live_a.size) / 48.0).to_fixed(8),
+          (F64(live_b.size) / 16.0).to_fixed(8),
+          (F64(plain_film.usable(crystal, 1).size) / 64.0).to_fixed(8),
+        ]
+      }
+    }
+  })
+}
+
+// The table's row for this stage is `>4.00  41  39`.
+test "film.csv marks the samples that are capped, and those that have each path" with scenarios {
+  with_tool(() => {
+    _ = run_command("--film --size 8 --schedule 400@20,240@60,200@3000 --out a")
+    rows = (read_file("a/film.csv") else "").lines()
+      .last_items(64)
+      .map(line => line.split(',').map(cell => "{cell}"))
+    expect rows.all(row => row[3] == "4.00000000" and row[4] == "1")
+    expect rows.count(row => row[5] == "1") == 41 and rows.count(row => row[6] == "1") == 39
+  })
+}
+
+test "--film only looks" with scenarios {
+  with_tool(() => {
+    options = "--size 6 --fraction 0.3 --schedule 500:0:250 --sweeps 5 --compare"
+    without = run_command("{options} --out a").stdout.lines().map(line => "{line}")
+    judged = run_command("{options} --out b --film").stdout.lines().map(line => "{line}")
+    expect judged[..3] == without[..3] and judged[7..] == without[7..]
+    for i in 3..7 { expect judged[i][..27] == without[i][..27] }
+    for name in ["clumping.csv", "001-500K.png", "002-250K.png", "003-0K.png"] {
+      expect read_file_bytes("a/{name}") is some(file) and read_file_bytes("b/{name}") == file
+    }
+
+    expect read_file("a/film.csv") is none
+  })
+}
+
+test "two runs that start together don't share a folder" with scenarios {
+  with_tool(() => {
+    options = "--size 3 --schedule 300@0 --out run"
+    check_concurrent("{options} --film", "{options} --seed 2{each("", " --film")}")
   })
 }

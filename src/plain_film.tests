@@ -1,4 +1,4 @@
-// The ticket's words for one sample of a film, an atom at a time. It shares nothing with film.stet.
+// The ticket's words for one sample of a film, an atom at a time. It shares nothing with the code.
 import ./plain { Crystal, Site }
 
 pub fn sites(crystal: Crystal) -> List<Site> {
@@ -21,6 +21,35 @@ pub fn usable(crystal: Crystal, reach: Int) -> Set<Site> {
   })
 
   within(crystal, in_junctions, reach)
+}
+
+// Returns the width, and whether it's capped. A clumping is `kept` out of `mixed`, in whole
+// numbers.
+pub fn width(crystal: Crystal) -> (F64, Bool) {
+  edge = crystal.edge
+  atoms = crystal.is_b.size
+  mixed = 6 * crystal.b_count() * (atoms - crystal.b_count())
+  var before = mixed
+  for r in 1..=edge / 2 {
+    var kept = mixed
+    plain.each_site(edge, site => {
+      others = [
+        Site { ..site, x: (site.x + r) % edge },
+        Site { ..site, y: (site.y + r) % edge },
+        Site { ..site, z: (site.z + r) % edge },
+      ]
+      kept -= (atoms - 1) * others.count(other => crystal.holds_b(other) != crystal.holds_b(site))
+    })
+
+    if 10 * kept <= mixed {
+      short_of_r = F64(mixed - 10 * kept) / F64(10 * (before - kept))
+      return (F64(r) - short_of_r, false)
+    }
+
+    before = kept
+  }
+
+  (F64(edge / 2), true)
 }
 
 fn steps_from(site: Site, edge: Int) -> List<Site> {

@@ -1,46 +1,18 @@
 import ./experiment { Experiment }
 import ./physics { Sample }
-import ./plain { Crystal, Site }
+import ./plain_film
 import ./schedule { Stage }
 
 type SmallEdge = Int where 3 <= it <= 7
-
-// The ticket's words, for one sample. A clumping is `kept` out of `mixed`, in whole numbers.
-fn plain_width(crystal: Crystal) -> Width {
-  edge = crystal.edge
-  sites = crystal.is_b.size
-  mixed = 6 * crystal.b_count() * (sites - crystal.b_count())
-  var before = mixed
-  for r in 1..=edge / 2 {
-    var kept = mixed
-    plain.each_site(edge, site => {
-      others = [
-        Site { ..site, x: (site.x + r) % edge },
-        Site { ..site, y: (site.y + r) % edge },
-        Site { ..site, z: (site.z + r) % edge },
-      ]
-      kept -= (sites - 1) * others.count(other => crystal.holds_b(other) != crystal.holds_b(site))
-    })
-
-    if 10 * kept <= mixed {
-      short_of_r = F64(mixed - 10 * kept) / F64(10 * (before - kept))
-      return Width { sites: F64(r) - short_of_r, is_capped: false }
-    }
-
-    before = kept
-  }
-
-  Width { sites: F64(edge / 2), is_capped: true }
-}
 
 fn expect_plain_widths(setup: Setup, sweeps: Int, samples: [Sample]) -> List<Width> {
   var experiment = Experiment.new(setup)
   experiment.run(Stage { temperature: 200, sweeps })
   found = measure(Grid.of(experiment.lattice), setup)
   for sample in samples {
-    expected = plain_width(experiment.lattice.crystal(sample))
-    expect found[sample].is_capped == expected.is_capped
-    expect (found[sample].sites - expected.sites).abs() < 1e-12
+    (sites, is_capped) = plain_film.width(experiment.lattice.crystal(sample))
+    expect found[sample].is_capped == is_capped
+    expect (found[sample].sites - sites).abs() < 1e-12
   }
 
   found
