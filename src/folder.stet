@@ -3,7 +3,7 @@ import io
 import ./experiment { Reading }
 import ./lattice { Lattice }
 import ./physics { Thousandths, sample_count }
-import ./pictures
+import ./pictures { Sheet }
 import ./report
 import ./schedule { Stage }
 import ./scores { Score }
@@ -35,7 +35,7 @@ pub fn Folder.add(edit self, stage: Stage, reading: Reading, lattice: Lattice) {
   number = @stages_saved + 1
   kelvins = report.short(stage.temperature)
   name = picture_name(number, "{@stage_count}".size, stage.temperature)
-  io.save_with("{@path}/{name}", add => pictures.write_sheet(lattice, add))
+  io.save_with("{@path}/{name}", add => Sheet.of(lattice).write(add))
 
   values =
     ([reading.mean(), reading.error()] + reading.clumping).map(value => report.fixed(value, 8))
@@ -44,8 +44,11 @@ pub fn Folder.add(edit self, stage: Stage, reading: Reading, lattice: Lattice) {
 }
 
 // Saves how the stage that was last added would work as a film.
-pub fn Folder.add_film(self, stage: Stage, samples: [Score]) {
+pub fn Folder.add_film(self, stage: Stage, side_view: Sheet, samples: [Score]) {
   require @stages_saved > 0
+
+  name = picture_name(@stages_saved, "{@stage_count}".size, stage.temperature)
+  io.save_with("{@path}/side-{name}", add => side_view.write(add))
 
   var rows = ""
   for sample, score in samples {

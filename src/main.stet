@@ -7,10 +7,10 @@ import ./film { Film }
 import ./folder { Folder }
 import ./grid { Grid }
 import ./physics { Attraction, Edge, Sample }
-import ./pictures { Snapshot }
+import ./pictures { Sheet, Snapshot }
 import ./report
 import ./schedule { Schedule, Sweeps }
-import ./scores
+import ./scores { Score }
 import ./separation { Search }
 
 const default_reach = 5
@@ -76,6 +76,15 @@ fn show(lines: Str) {
   _ = Stdout.flush()
 }
 
+data Judgment { side_view: Sheet, samples: List<Score> }
+
+// The side view comes first, since scoring uses the film up.
+fn judge(experiment: Experiment, reach: Int) -> Judgment {
+  film = Film.new(Grid.of(experiment.lattice))
+  side_view = Sheet.side_view(film)
+  Judgment { side_view, samples: scores.measure(film, experiment.setup, reach) }
+}
+
 fn cool(options: Options, setup: Setup, stages: Schedule) {
   var saved: Folder? = if options.out is some(out) {
     Folder.create(out.path(), stages.stage_count(), options.film)
@@ -100,17 +109,17 @@ fn cool(options: Options, setup: Setup, stages: Schedule) {
     time += Clock.monotonic() - start
 
     reading = experiment.measure(stage.temperature)
-    if options.film {
-      film = Film.new(Grid.of(experiment.lattice))
-      samples = scores.measure(film, setup, read_reach(options))
-      show(report.film_row(reading, samples))
-      if edit saved is some(out) {
-        out.add(stage, reading, experiment.lattice)
-        out.add_film(stage, samples)
+    judged: Judgment? = if options.film { judge(experiment, read_reach(options)) } else { none }
+    show(
+      if judged is some(film) {
+        report.film_row(reading, film.samples)
+      } else {
+        report.row(reading)
       }
-    } else {
-      show(report.row(reading))
-      if edit saved is some(out) { out.add(stage, reading, experiment.lattice) }
+    )
+    if edit saved is some(out) {
+      out.add(stage, reading, experiment.lattice)
+      if judged is some(film) { out.add_film(stage, film.side_view, film.samples) }
     }
 
     search.add(stage, reading)

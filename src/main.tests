@@ -531,7 +531,8 @@ test "--film only looks" with scenarios {
       expect read_file_bytes("a/{name}") is some(file) and read_file_bytes("b/{name}") == file
     }
 
-    expect read_file("a/film.csv") is none
+    expect read_file("a/film.csv") is none and read_file_bytes("a/side-001-500K.png") is none
+    expect read_file_bytes("b/side-001-500K.png") is not none
   })
 }
 

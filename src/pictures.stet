@@ -1,6 +1,8 @@
-// Draws the slice of the crystal at z = 0, with x to the right and y downward.
+// Draws the slice of the crystal at z = 0, with x to the right and y downward, and a film's side
+// view.
+import ./film { Film }
 import ./lattice { Lattice }
-import ./physics { Kelvin, Sample }
+import ./physics { Edge, Kelvin, Sample }
 import ./png { Color }
 import ./report
 
@@ -71,46 +73,86 @@ fn Snapshot.framed(self) -> List<Text> {
   lines
 }
 
-// The colors of A, of B and of the gaps. The fourth isn't used.
+// The colors of A, of B, of the gaps and of stranded atoms, which only a side view shows.
 const palette: png.Palette = [[0xf4, 0xc9, 0x5d], [0x1d, 0x35, 0x57], [0xff, 0xff, 0xff], [0, 0, 0]]
+const side_palette: png.Palette = [palette[0], palette[1], palette[2], [0xd6, 0x28, 0x28]]
 const gap_color: Color = 2
+const stranded_color: Color = 3
 const gap_pixels = 6
 const tiles_across = 8
 
 // A small slice is magnified to about this many pixels across.
 const tile_pixels = 128
 
-// Passes `add` a PNG file with every sample's whole slice, in eight rows of eight.
-pub fn write_sheet<E>(lattice: Lattice, add: fn([u8]) fails E) {
-  scale = max(tile_pixels / lattice.edge, 1)
-  width = lattice.edge * scale
-  pitch = width + gap_pixels
-  side = tiles_across * pitch + gap_pixels
+// Every sample's whole slice, in rows from the top. A site is repeated for each pixel across it.
+pub type Sheet {
+  scale: Int,
+  width: Int,
+  colors: png.Palette,
+  atoms: List<u64>,
+  stranded: List<u64>,
+}
 
-  // The slice's sites are far apart in memory, so they're only gathered once.
-  var slice = List<u64>()
-  slice.reserve(lattice.edge * width)
-  for y in 0..lattice.edge {
-    for x in 0..lattice.edge {
-      site = lattice.site(x, y, 0)
-      for _ in 0..scale { slice.push(site) }
+pub fn Sheet.of(lattice: Lattice) -> Sheet {
+  Sheet.gather(lattice.edge, palette, (x, y) => (lattice.site(x, y, 0), 0))
+}
+
+// The slice at y = 0, with x to the right and B's electrode at the top.
+pub fn Sheet.side_view(film: Film) -> Sheet {
+  edge = film.atoms.edge
+  Sheet.gather(edge, side_palette, (x, down) => {
+    z = edge - 1 - down
+    (film.atoms.at(x, 0, z), ~film.live.at(x, 0, z))
+  })
+}
+
+// A slice's sites are far apart in memory, so they're only gathered once. `site` returns the
+// samples that hold B at a place in the picture, and those whose atom there is stranded.
+fn Sheet.gather(edge: Edge, colors: png.Palette, site: fn(Int, Int) -> (u64, u64)) -> Sheet {
+  scale = max(tile_pixels / edge, 1)
+  width = edge * scale
+  var atoms = List<u64>(), stranded = List<u64>()
+  atoms.reserve(edge * width)
+  stranded.reserve(edge * width)
+  for down in 0..edge {
+    for across in 0..edge {
+      (holds_b, is_stranded) = site(across, down)
+      for _ in 0..scale {
+        atoms.push(holds_b)
+        stranded.push(is_stranded)
+      }
     }
   }
 
-  png.write(side, side, palette, (top, edit colors) => {
+  Sheet { scale, width, colors, atoms, stranded }
+}
+
+// Passes `add` a PNG file with the samples in eight rows of eight.
+pub fn Sheet.write<E>(self, add: fn([u8]) fails E) {
+  pitch = @width + gap_pixels
+  side = tiles_across * pitch + gap_pixels
+  png.write(side, side, @colors, (top, edit colors) => {
     colors.fill(gap_color)
     if top % pitch < gap_pixels { return }
 
-    words = slice.chunk((top % pitch - gap_pixels) / scale, width)
+    down = (top % pitch - gap_pixels) / @scale
     for column in 0..tiles_across {
       left = gap_pixels + column * pitch
-      paint_sample(words, top / pitch * tiles_across + column, edit colors[left..left + width])
+      paint_sample(
+        @atoms.chunk(down, @width),
+        @stranded.chunk(down, @width),
+        top / pitch * tiles_across + column,
+        edit colors[left..left + @width],
+      )
     }
   }, add)
 }
 
-simd fn paint_sample(words: [u64], sample: Sample, edit colors: [Color]) {
-  require colors.size == words.size
+simd fn paint_sample(atoms: [u64], stranded: [u64], sample: Sample, edit colors: [Color]) {
+  require colors.size == atoms.size, stranded.size == atoms.size
 
-  for x in 0..words.size { colors[x] = Color((words[x] >> sample) & 1) }
+  for x in 0..atoms.size {
+    is_stranded = (stranded[x] >> sample) & 1 == 1
+    colors[x] = if is_stranded { stranded_color } else { Color((atoms[x] >> sample) & 1) }
+  }
 }

@@ -1,4 +1,6 @@
+import ./grid { Grid }
 import ./plain { Site }
+import ./plain_film
 
 test "a snapshot shows the sample's own sites" (seed: u64, sample: Sample) {
   edge = each(5, 6)
@@ -44,4 +46,23 @@ test "the gallery fits a terminal, and says when it shows only a corner" {
   text = gallery(List.filled(each(1, 3, 5), snapshot), 0, edge)
   expect text.lines().all(line => line.char_count() <= 80)
   expect text.contains("a corner") == (edge == 37)
+}
+
+test "a side view has the sample's slice at y = 0, with B's electrode at the top" (
+  share: u8,
+  seed: u64,
+  sample: Sample,
+) {
+  lattice = Lattice.mixed(5, 125 * Int(share) / 255, seed)
+  crystal = lattice.crystal(sample)
+  live = plain_film.live(crystal)
+  view = Sheet.side_view(Film.new(Grid.of(lattice)))
+  var colors = List<Color>.filled(125, 0)
+  for z in 0..5 {
+    paint_sample(view.atoms.chunk(4 - z, 125), view.stranded.chunk(4 - z, 125), sample, edit colors)
+    for left, color in colors {
+      site = Site { x: left / 25, y: 0, z }
+      expect color == if not live.has(site) { 3 } else { u8(crystal.holds_b(site)) }
+    }
+  }
 }

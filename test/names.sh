@@ -34,4 +34,8 @@ check 4 1000:1:1
 for name in 0001-1000K.png 0101-900K.png 1000-1K.png; do
   [ -s "film/$name" ] || complain "there's no $name"
 done
+
+# A side view is named and padded like its stage's picture.
+"$PROGRAM" --film --size 3 --schedule 1000:1:1 --sweeps 1 --out judged > /dev/null
+ls judged | sed -n 's/^side-//p' | cmp -s - stages || complain "the side views are misnamed"
 exit $failed

@@ -1,5 +1,6 @@
 #!/usr/bin/env python3
-"""Decodes a saved picture independently, and compares its tiles with the terminal's slices."""
+"""Decodes the saved pictures independently, and compares them with the terminal's slices."""
+import csv
 import os
 import struct
 import subprocess
@@ -26,11 +27,12 @@ def read_png(path):
     width, height = struct.unpack(">II", chunks[b"IHDR"][:8])
     rows, stride = zlib.decompress(chunks[b"IDAT"]), 1 + (width + 3) // 4
     assert len(rows) == stride * height
-    return lambda x, y: rows[y * stride + 1 + x // 4] >> (6 - 2 * (x % 4)) & 3
+    colors = [chunks[b"PLTE"][at:at + 3].hex() for at in range(0, 12, 3)]
+    return (lambda x, y: rows[y * stride + 1 + x // 4] >> (6 - 2 * (x % 4)) & 3), colors, (width, height)
 
 
 run("--out", "run")
-pixel = read_png("run/001-250K.png")
+pixel, colors, size = read_png("run/001-250K.png")
 for sample in [0, 10, 63]:
     drawn = [line[1:-1] for line in run("--sample", str(sample)).splitlines() if line[:1] == "│"]
     top, left = (GAP + i * (EDGE * SCALE + GAP) for i in divmod(sample, 8))
@@ -39,3 +41,21 @@ for sample in [0, 10, 63]:
             half = "▀▄"[y // SCALE % 2]
             is_b = drawn[y // SCALE // 2][x // SCALE] in ("█", half)
             assert pixel(left + x, top + y) == is_b, (sample, x, y)
+
+# A side view's bottom row is its picture's top row, apart from the stranded atoms.
+run("--film", "--fraction", "0.2", "--out", "film")
+pixel, _, _ = read_png("film/001-250K.png")
+side, side_colors, side_size = read_png("film/side-001-250K.png")
+assert side_size == size and side_colors == colors[:3] + ["d62828"]
+A, B, WHITE, RED = range(4)
+assert all((side(x, y) == WHITE) == (pixel(x, y) == WHITE) for x in range(size[0]) for y in range(size[1]))
+with open("film/film.csv") as file:
+    has_b_path = [row["b_path"] == "1" for row in csv.DictReader(file)]
+seen = set()
+for sample in range(64):
+    top, left = (GAP + i * (EDGE * SCALE + GAP) for i in divmod(sample, 8))
+    for x in range(left, left + EDGE * SCALE):
+        pair = (pixel(x, top), side(x, top + EDGE * SCALE - 1))
+        assert pair in [(A, A), (B, RED)] or (pair == (B, B) and has_b_path[sample]), (sample, x)
+        seen.add(pair)
+assert len(seen) == 3
