@@ -27,14 +27,24 @@ pub fn count(edge: Edge, word: pure fn(Int, Int, Int) -> u64) -> Counts {
 
 simd fn count_in_layer(edge: Edge, word: fn(Int, Int) -> u64) -> Counts {
   var layer = Tally<plane_digits>.new()
-  for y in 0..edge { layer.add(count_in_line(edge, x => word(x, y))) }
+  for y in 0..edge {
+    // 1024 lines of this fit in `plane_digits`.
+    invariant layer.most <= 384 * y
+
+    layer.add(count_in_line(edge, x => word(x, y)))
+  }
 
   layer.counts()
 }
 
 inline fn count_in_line(edge: Edge, word: fn(Int) -> u64) -> Tally<line_digits> {
+  claim result.most <= 384
+
   var line = Tally<line_digits>.new(), x = 0
   while x < edge {
+    // A row is allowed 3 for each lane, so the longest line is allowed 384.
+    invariant line.most * lanes == 3 * x, x % lanes == 0, x < edge + lanes
+
     ones = row(k => if x + k < edge { word(x + k) } else { 0 })
     line.add(tally.of_row(ones, [0; lanes], edge - x))
     x += lanes
