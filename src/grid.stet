@@ -2,14 +2,24 @@
 // every layer, which suits the swaps but not the measuring of a film.
 import parallel
 import ./lattice { Lattice }
+import ./model
 import ./physics { Edge }
 import ./rows { lanes, row }
+import ./samples { site_with_index }
 import ./tally { Counts, Tally, line_digits, plane_digits }
 
 pub data Grid { edge: Edge, words: List<u64> } where words.size == edge * edge * edge
 
 // A bit is set where its sample holds B.
 pub fn Grid.of(crystal: Lattice) -> Grid {
+  claim result.edge == crystal.edge,
+    every sample in 0..64 {
+      every site, word in result.words {
+        has_bit(word, sample)
+          == model.is_b(crystal.sample(sample), site_with_index(site, crystal.edge))
+      }
+    }
+
   edge = crystal.edge
   words = parallel.filled_by(
     edge * edge * edge,
