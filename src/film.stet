@@ -41,16 +41,13 @@ fn find_live(atoms: Grid) -> List<u64> {
   var waiting = marked_sites(live), is_upward = true
   proof starts_under_way(atoms, live, waiting)
   while not waiting.is_empty() {
+    // Only joined atoms are marked, and a site is waiting unless it has passed its marks on.
     invariant is_under_way(atoms, live, waiting)
 
     blocks = waiting.block_count()
     for turn in 0..blocks {
-      invariant is_under_way(atoms, live, waiting)
-
       block = if is_upward { turn } else { blocks - 1 - turn }
       loop {
-        invariant is_under_way(atoms, live, waiting)
-
         spec (before, waited) = (live, waiting)
         site = waiting.next_in(block) else break
         pass_on(atoms, site, live[site], edit live, edit waiting)
@@ -153,7 +150,6 @@ inline fn pass_on(
     }
   }
 
-  prove every sample in 0..64 { not has_bit(samples, sample) or has_bit(marks[site], sample) }
   own = atoms.words[site]
   others = neighbors(site, atoms.edge)
   prove every other in 0..size {

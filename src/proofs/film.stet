@@ -32,8 +32,6 @@ spec fn is_under_way(atoms: Grid, marks: [u64], waiting: Worklist) -> Bool {
 proof fn electrode_joins(atoms: Grid, sample: Int, site: Int) {
   require is_at_electrode(atoms, sample, site)
   claim is_joined(atoms, sample, site)
-
-  within_joins(atoms, sample, site, Steps { count: 0 })
 }
 
 proof fn within_joins(atoms: Grid, sample: Int, site: Int, steps: Steps) {
@@ -99,7 +97,6 @@ proof fn stays_under_way(
 
   claim is_under_way(atoms, marks, waiting)
 
-  unfold is_under_way(atoms, before, waited)
   prove every sample in 0..64 {
     every other in 0..marks.size {
       if is_marked(before, sample, site) and is_link(atoms, sample, other, site) {
@@ -108,15 +105,6 @@ proof fn stays_under_way(
     }
   } by {
     link_joins(atoms, sample, other, site)
-  }
-
-  prove every sample in 0..64 { is_sound(atoms, marks, sample) }
-  prove every sample in 0..64 {
-    every other in 0..marks.size {
-      waiting.has(other) or has_passed_on(atoms, marks, sample, other)
-    }
-  } by {
-    cases other == site
   }
 }
 
@@ -143,7 +131,6 @@ proof fn ends_with_the_joined(atoms: Grid, marks: [u64], waiting: Worklist) {
       }
     }
 
-  unfold is_under_way(atoms, marks, waiting)
   prove every sample in 0..64 {
     every site in 0..marks.size {
       has_bit(marks[site], sample) == is_joined(atoms, sample, site)
@@ -162,9 +149,7 @@ proof fn site_at(site: Int, x: Int, y: Int, z: Int, edge: Edge) {
   require 0 <= x < edge, 0 <= y < edge, 0 <= z < edge, 0 <= site < edge * edge * edge
   claim (site == (z * edge + y) * edge + x) == (site_with_index(site, edge) == Point { x, y, z })
 
-  every_index_has_a_site(site, edge)
   model.one_index_each(site_with_index(site, edge), Point { x, y, z }, edge)
-  unfold model.index(Point { x, y, z }, edge)
 }
 
 proof fn neighbors_are_steps(site: Size, other: Int, edge: Edge) {
@@ -176,6 +161,8 @@ proof fn neighbors_are_steps(site: Size, other: Int, edge: Edge) {
 
   every_index_has_a_site(site, edge)
   every_index_has_a_site(other, edge)
+
+  // `neighbors` finds the same coordinates. Without this step, the search is long.
   unfold site_with_index(site, edge)
   site_at(site, at.x, at.y, at.z, edge)
   site_at(other, wrapped(at.x - 1, edge), at.y, at.z, edge)
@@ -184,5 +171,4 @@ proof fn neighbors_are_steps(site: Size, other: Int, edge: Edge) {
   site_at(other, at.x, wrapped(at.y + 1, edge), at.z, edge)
   if at.z > 0 { site_at(other, at.x, at.y, at.z - 1, edge) }
   if at.z < edge - 1 { site_at(other, at.x, at.y, at.z + 1, edge) }
-  unfold is_step(site_with_index(other, edge), at, edge)
 }
