@@ -34,6 +34,8 @@ Two more to try:
 | `--seed` | 1 | Chooses the random numbers |
 | `--sample` | 0 | The sample to draw and to compare, from 0 to 63 |
 | `--compare` | | Checks that sample against the plain one-sample version after each stage, and times both |
+| `--film` | | Judges every sample as a solar cell film after each stage, at sizes up to 512 |
+| `--reach` | 5 | With `--film`, the most steps from a usable atom to a junction |
 | `--out` | | A folder for clumping.csv, which has every sample's readings, and a PNG of all 64 slices at each stage (B is dark) |
 
 A picture is named for its stage and temperature, as in 001-500K.png. The numbers are padded to the
@@ -61,6 +63,43 @@ no clear point.
   changes them too near the point, and shows none.
 - A later cooling starts from whatever the earlier stages left, and not from a fresh mix. If they
   left clumps, heat for long enough to dissolve them, or the point may only be where they regrew.
+
+## Judging a film
+Clumping doesn't say whether a film would work. With `--film`, six columns replace the bar. These rows
+of `tmp/main --film --fraction 0.27` show clumping rise while B breaks into islands.
+
+       kelvin  clumping   error   width  A path  B path  A live  B live  usable
+          300    0.2685  0.0008    2.00      64      64  0.9991  0.8135  0.9469
+          240    0.5563  0.0015    6.46      64      54  0.9946  0.7773  0.8311
+          100    0.8746  0.0007    8.49      64      33  1.0000  0.7015  0.6054
+
+A's electrode touches the layer z = 0, and B's touches the last layer. A *step* goes to a neighboring
+site, and wraps around in x and y but not in z. An atom is *live* if it lies in its own electrode's
+layer, or can get there by steps through its own ingredient. Otherwise it's *stranded*. A *junction*
+is a live A and a live B, one step apart.
+
+| Column | Meaning |
+|-|-|
+| `width` | The mean distance, in sites, at which clumping falls to 0.1. It's worked out from the pairs of sites that far apart along the three axes, wrapping at every face, and interpolated between whole distances. A sample that's still above 0.1 at half the size is *capped* there, and then the mean has `>` before it |
+| `A path`, `B path` | How many of the 64 samples have a live atom of that ingredient in the opposite electrode's layer |
+| `A live`, `B live` | The mean share of that ingredient's atoms that are live |
+| `usable` | The mean share of all atoms that can get to an atom of a junction in at most `--reach` steps, through their own ingredient |
+
+The columns have limits:
+- The film is cut from an endless crystal. The electrodes don't affect the swaps, so neither
+  ingredient gathers at one, as it might in a real film.
+- The width is a scale for comparing runs, and not a domain's diameter. A random mix has 0.9. If it's
+  capped, raise `--size`.
+- Usable isn't an efficiency. Even a random mix scores well, at about 0.98 for equal shares, since
+  nothing counts against a long or narrow way to the electrode.
+
+With `--out`, each stage also adds a row for each sample to film.csv, and saves a side view such as
+side-001-500K.png. That shows the slice y = 0 of all 64 samples, with x to the right, B's electrode at
+the top and stranded atoms in red. An atom that looks cut off may be joined outside the slice.
+
+`--film` adds about a tenth to the default run's time. A site takes 32 bytes, so size 512 needs about
+4.3 GiB, and half a minute to judge an even mix. Judging takes several times as long if an ingredient
+is only just joined up and `--reach` is very large.
 
 ## Speed
 These are for the default size and schedule, on a 2.1 GHz Xeon. The plain version has a byte for
@@ -97,10 +136,13 @@ Proved for every size, seed and sample, apart from the gaps below:
 - At zero temperature, with any attraction above zero, no swap raises a sample's energy.
 - After each stage, every sample equals the plain version at every site, given the same random
   choices.
-- The counts of atoms and of unlike bonds are right. The sites that are read out for pictures and
-  for `--compare` are that sample's.
+- The counts of each ingredient and of unlike bonds are right. The sites that are read out for the
+  pictures at z = 0 and for `--compare` are that sample's.
 - No two cores are given the same part of the crystal at once, and no sweep is left undone. The
   crystal comes out the same whichever core finishes first.
+- With `--film`, an atom is marked as live exactly when it's joined to its own electrode in its own
+  sample, by a way of any length. The claims are on `Grid.of` and `Film.new`, and src/ways.stet says
+  what joined means. Counting and drawing the marks is only tested.
 
 The gaps:
 - **From size 16 up, which includes the default, the code that hands work to the cores is only
@@ -130,3 +172,7 @@ Only tested:
 - Reading the options and the schedule, and turning the fraction into a number of B.
 - The point of separation comes from one cooling, and the pictures sort in order.
 - Turning the counts into clumping, and the table, the pictures, the CSV and the point of separation.
+- A film's widths, paths, live shares and usable shares match a plain search of one sample. film.csv
+  and the side views show each sample's own.
+- `--film` changes neither the other results nor the other saved files.
+- `--film` fits in 5 GiB at size 512, and at most doubles the default run's time (slow/film.sh).
