@@ -1,7 +1,9 @@
 # Notes
 
 ## Open questions
-None.
+- Should `--threshold` count a rise at a stage that's warmer than the one before, or has different
+  sweeps? Its ticket says only "a stage that reads below X, and the next", but rule 8 forbids that
+  rise, so it doesn't count. `400@100,250@200` shows no point, even if its rows lie either side of X.
 
 ## Rules that must always hold
 1. Every sample keeps exactly its starting number of each ingredient, which is the number I asked for.
@@ -18,6 +20,8 @@ None.
     long and winding the way.
 11. `--film` only looks: the crystal, its clumping, the point of separation, clumping.csv and the
     stages' pictures are the same with it as without.
+12. `--threshold` changes only the line on the point of separation. The rest of the output and every
+    saved file are the same with it as without.
 
 ## Other rules
 - The number of B is the fraction of the sites, rounded to the nearest atom. A fraction that leaves
@@ -29,11 +33,16 @@ None.
 - At zero temperature, a swap that lowers the energy is always accepted, and one that leaves it level
   is accepted half of the time. With no attraction, every swap is level.
 - Chances are rounded down to a multiple of 2^-32.
-- A cooling's point of separation is where its clumping rose fastest per degree. It's only clear if
-  the rise was clearly slower both before and after, in that cooling. "Clearly" allows for the
-  cooling's number of steps, so noise is no likelier to pass for a peak when they're fine.
+- Without `--threshold`, a cooling's point of separation is where its clumping rose fastest per
+  degree. It's only clear if the rise was clearly slower both before and after, in that cooling.
+  "Clearly" allows for the cooling's number of steps, so noise is no likelier to pass for a peak when
+  they're fine.
 - That point has to reach below an even mix's critical temperature. If the fastest rise is warmer,
   as when the random mix first settles, the point is looked for among the stages that follow it.
+- With `--threshold X`, a cooling's point is its first step from a mean below X to one of X or more,
+  as the table prints them. A cooling that starts at X or more has one only if it dips below X and
+  rises again.
+- Zeros at the end of X don't count toward its three decimals, so 0.3300 is 0.33.
 - Pictures show the slice at z = 0, and side views the one at y = 0. The terminal has up to four
   stages, evenly spaced from the first to the last, and at most a corner of 36 by 36 sites. The PNGs
   have whole slices, with samples 0 to 7 in the top row.
