@@ -94,7 +94,7 @@ fn cool(options: Options, setup: Setup, stages: Schedule) {
 
   show(report.heading(setup, options.film))
   var experiment = Experiment.new(setup), time = 0s
-  var search = Search.new(physics.critical_temperature(setup.attraction))
+  var search = Search.new(:fastest_rise(physics.critical_temperature(setup.attraction)))
   var snapshots = List<Snapshot>(), stages_done = 0
   to_draw = pictures.stages_to_draw(stages.stage_count())
   var comparison: Comparison? = if options.compare {

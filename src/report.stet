@@ -41,9 +41,11 @@ pub fn film_row(reading: Reading, samples: [Score]) -> Text {
 
 fn clumping_columns(reading: Reading) -> Text {
   short(reading.temperature).pad_start(9)
-    + fixed(reading.mean(), 4).pad_start(10)
+    + mean_cell(reading.mean()).pad_start(10)
     + fixed(reading.error(), 4).pad_start(8)
 }
+
+pub fn mean_cell(mean: F64) -> Text { fixed(mean, 4) }
 
 fn film_columns(cells: [Text]) -> Text { cells.map(cell => cell.pad_start(8)).join("") }
 
@@ -51,6 +53,7 @@ pub fn conclusion(setup: Setup, finding: Finding) -> Text {
   found = match finding {
     :between(warmer, colder) =>
       "The ingredients separated fastest between {short(warmer)} K and {short(colder)} K."
+    :reached(warmer, colder, threshold) => "The ingredients separated between {short(warmer)} K and {short(colder)} K, where clumping reached {short(threshold)}."
     :unclear => "This schedule shows no clear point of separation."
   }
 

@@ -1,15 +1,25 @@
 // Finds where the ingredients separate. Clumping rises a little at every temperature, but it rises
 // fastest, and then slows again, as the crystal comes apart. That's the peak of its heat capacity.
+// The user may choose a level of clumping to look for instead.
 import ./experiment { Reading }
-import ./physics { Kelvin }
+import ./physics { Kelvin, Thousandths }
+import ./report
 import ./schedule { Stage }
 
-pub type Finding = between(warmer: Kelvin, colder: Kelvin) | unclear
+pub type Threshold = Thousandths where 0 < it < 1, "has to be between 0 and 1"
+
+// What counts as separating.
+pub type Criterion = fastest_rise(critical_kelvins: F64) | reaching(Threshold)
+
+pub type Finding =
+  | between(warmer: Kelvin, colder: Kelvin)
+  | reached(warmer: Kelvin, colder: Kelvin, threshold: Threshold)
+  | unclear
 
 // Looks for the earliest cooling that has a clear point. It keeps only the cooling that's under
 // way, and the finding of those before it.
 pub type Search {
-  critical_kelvins: F64,
+  criterion: Criterion,
   last_stage: Stage? = none,
   cooling: Cooling = Cooling {},
   earlier_finding: Finding = :unclear,
@@ -18,13 +28,15 @@ pub type Search {
 // The last reading at each temperature of one cooling.
 type Cooling { points: List<Point> = [] }
 
+type TenThousandths = Decimal(4)
+
 data Point { temperature: Kelvin, mean: F64, error: F64 }
 
 // The least and the most that clumping may have risen per millikelvin, from one point to a later
 // one.
 data Span { from: Int, to: Int, least: F64, most: F64 }
 
-pub fn Search.new(critical_kelvins: F64) -> Search { Search { critical_kelvins } }
+pub fn Search.new(criterion: Criterion) -> Search { Search { criterion } }
 
 pub fn Search.add(edit self, stage: Stage, reading: Reading) {
   if @last_stage is some(before) and begins_cooling(stage, before) {
@@ -37,7 +49,11 @@ pub fn Search.add(edit self, stage: Stage, reading: Reading) {
 }
 
 pub fn Search.finding(self) -> Finding {
-  if @earlier_finding is :unclear { @cooling.find(@critical_kelvins) } else { @earlier_finding }
+  if @earlier_finding is not :unclear { return @earlier_finding }
+  match @criterion {
+    :fastest_rise(critical_kelvins) => @cooling.find_peak(critical_kelvins)
+    :reaching(threshold) => @cooling.find_crossing(threshold)
+  }
 }
 
 // Clumping also rises with the time that it's given, so stages with different sweeps can't be
@@ -55,8 +71,25 @@ fn Cooling.add(edit self, reading: Reading) {
   })
 }
 
+fn Cooling.find_crossing(self, threshold: Threshold) -> Finding {
+  for to in 1..@points.size {
+    (warm, cold) = (@points[to - 1], @points[to])
+    if not warm.has_reached(threshold) and cold.has_reached(threshold) {
+      return :reached(warm.temperature, cold.temperature, threshold)
+    }
+  }
+
+  :unclear
+}
+
+// This goes by the table's own digits, so that the two can't round a mean differently.
+fn Point.has_reached(self, threshold: Threshold) -> Bool {
+  printed = TenThousandths.read(report.mean_cell(@mean)) else panic("a mean has four decimals")
+  printed.units >= 10 * threshold.units
+}
+
 // A peak only counts if the rise is clearly slower both before and after it.
-fn Cooling.find(self, critical_kelvins: F64) -> Finding {
+fn Cooling.find_peak(self, critical_kelvins: F64) -> Finding {
   var start = 0
   var peak = @steepest_from(start) else return :unclear
 
