@@ -11,7 +11,7 @@ import ./pictures { Sheet, Snapshot }
 import ./report
 import ./schedule { Schedule, Sweeps }
 import ./scores { Score }
-import ./separation { Search }
+import ./separation { Criterion, Search, Threshold }
 
 const default_reach = 5
 
@@ -28,12 +28,15 @@ data Options {
   // kelvins, as T or FROM:TO:STEP, with commas between them. @N after one sets its sweeps
   schedule: Text = "500:100:20",
   sweeps: Sweeps = 500,  // sweeps at each temperature
-  seed: u64 = 1,  // chooses the random numbers
-  sample: Sample = 0,  // the sample to draw, from 0 to 63
-  compare: Bool,  // check that sample against the plain version, and time both
-  film: Bool,  // judge each sample as a solar cell film, at sizes up to 512
+  seed: u64 = 1,         // chooses the random numbers
+  sample: Sample = 0,    // the sample to draw, from 0 to 63
+  // report where clumping first rises to X, not where it rises fastest. X is above 0 and below 1,
+  // with at most three decimals
+  threshold: Threshold?,
+  compare: Bool,    // check that sample against the plain version, and time both
+  film: Bool,       // judge each sample as a solar cell film, at sizes up to 512
   reach: big.Nat?,  // with --film, the most steps from a usable atom to a junction (5 by default)
-  out: cli.File?,  // a folder for a CSV of the readings, and a PNG of all 64 slices at each stage
+  out: cli.File?,   // a folder for a CSV of the readings, and a PNG of all 64 slices at each stage
 }
   where film or reach is none, "--reach has no effect without --film",
     not film or size <= max_film_size, "--film needs too much memory above --size 512"
@@ -41,6 +44,7 @@ data Options {
 Options is cli.Cli {
   attraction as "--attraction MEV",
   schedule as "--schedule LIST",
+  threshold as "--threshold X",
   reach as "--reach STEPS",
   out as "--out DIR"
 }
@@ -62,6 +66,11 @@ fn read_schedule(options: Options) -> Schedule {
       "the part {e.text} of --schedule isn't like 300, 500:100:20 or 300@1000. A temperature is from 0 to 1000000, with up to three decimals, and a step is above 0",
     )
   }
+}
+
+fn read_criterion(options: Options) -> Criterion {
+  if options.threshold is some(threshold) { return :reaching(threshold) }
+  :fastest_rise(physics.critical_temperature(options.attraction))
 }
 
 // No film has a way as long as the largest Int, so a greater reach gives the same results.
@@ -94,7 +103,7 @@ fn cool(options: Options, setup: Setup, stages: Schedule) {
 
   show(report.heading(setup, options.film))
   var experiment = Experiment.new(setup), time = 0s
-  var search = Search.new(:fastest_rise(physics.critical_temperature(setup.attraction)))
+  var search = Search.new(read_criterion(options))
   var snapshots = List<Snapshot>(), stages_done = 0
   to_draw = pictures.stages_to_draw(stages.stage_count())
   var comparison: Comparison? = if options.compare {

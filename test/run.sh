@@ -19,3 +19,7 @@ done
 grep -q "separated fastest between 280 K and 240 K" out
 grep -q "start to separate at 314.1 K" out
 "$PROGRAM" --size 16 --attraction 0 --sweeps 5 | grep "no clear point of separation"
+
+# A threshold finds the point before the run has gone far past it.
+"$PROGRAM" --threshold 0.33 > out
+grep -q "separated between 320 K and 300 K, where clumping reached 0.33" out
