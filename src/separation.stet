@@ -72,6 +72,14 @@ fn Cooling.add(edit self, reading: Reading) {
 }
 
 fn Cooling.find_crossing(self, threshold: Threshold) -> Finding {
+  // The point is the first step that rises to the threshold, and there's none only if no step does.
+  claim if every to in 1..@points.size { not @rises_at(to, threshold) } { result == :unclear }
+  claim every to in 1..@points.size {
+    if @rises_at(to, threshold) and every earlier in 1..to { not @rises_at(earlier, threshold) } {
+      result == :reached(@points[to - 1].temperature, @points[to].temperature, threshold)
+    }
+  }
+
   for to in 1..@points.size {
     (warm, cold) = (@points[to - 1], @points[to])
     if not warm.has_reached(threshold) and cold.has_reached(threshold) {
@@ -80,6 +88,12 @@ fn Cooling.find_crossing(self, threshold: Threshold) -> Finding {
   }
 
   :unclear
+}
+
+spec fn Cooling.rises_at(self, to: Int, threshold: Threshold) -> Bool {
+  require 1 <= to < @points.size
+
+  not @points[to - 1].has_reached(threshold) and @points[to].has_reached(threshold)
 }
 
 // This goes by the table's own digits, so that the two can't round a mean differently.
