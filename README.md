@@ -33,6 +33,7 @@ Two more to try:
 | `--sweeps` | 500 | Sweeps at each temperature. A sweep offers a swap across every bond |
 | `--seed` | 1 | Chooses the random numbers |
 | `--sample` | 0 | The sample to draw and to compare, from 0 to 63 |
+| `--threshold` | | The clumping that you count as separated. It's above 0 and below 1, with at most three decimals |
 | `--compare` | | Checks that sample against the plain one-sample version after each stage, and times both |
 | `--film` | | Judges every sample as a solar cell film after each stage, at sizes up to 512 |
 | `--reach` | 5 | With `--film`, the most steps from a usable atom to a junction |
@@ -56,13 +57,32 @@ The point of separation comes from one *cooling*. A new cooling begins at each s
 than the stage before it, or has a different number of sweeps. It doesn't matter where the commas
 are, or whether the number came from `@` or `--sweeps`. Each cooling is judged on its own readings
 alone, and where it repeats a temperature, the last reading counts. The point is that of the earliest
-cooling that has a clear one, and is a wider range where the readings are noisy. If none has, there's
-no clear point.
+cooling that has a clear one. If none has, there's no clear point.
+
+Without `--threshold`, the point is where clumping rose fastest, and is a wider range where the
+readings are noisy.
 
 - Keep the same sweeps from well above the point to well below it. `500:240:20,220:100:20@3000`
   changes them too near the point, and shows none.
 - A later cooling starts from whatever the earlier stages left, and not from a fresh mix. If they
   left clumps, heat for long enough to dissolve them, or the point may only be where they regrew.
+
+## Choosing what counts as separated
+The fastest rise only shows once a run has gone well past it. With `--threshold X`, the point is where
+the mean clumping first rises to X: a stage that reads below X, and the next, which reads X or more.
+`tmp/main --threshold 0.33` prints this in place of the line on the fastest rise:
+
+    The ingredients separated between 320 K and 300 K, where clumping reached 0.33.
+
+It goes by the mean as the table prints it, to four decimals, so you can check it by eye. Noise and
+the critical temperature play no part. The run still goes to the end of its schedule, and nothing else
+that's printed or saved changes.
+
+**The level is your choice, and not a property of the mix,** so one that suits an even mix may not suit
+another fraction. With `--fraction 0.1`, clumping doesn't reach 0.33 until between 220 K and 200 K.
+
+There's no clear point if clumping stays below X, or is never below it. Both stages have to be in one
+cooling, so a rise to X at a warmer stage, or just where the sweeps change, doesn't count either.
 
 ## Judging a film
 Clumping doesn't say whether a film would work. With `--film`, six columns replace the bar. These rows
@@ -143,6 +163,10 @@ Proved for every size, seed and sample, apart from the gaps below:
 - With `--film`, an atom is marked as live exactly when it's joined to its own electrode in its own
   sample, by a way of any length. The claims are on `Grid.of` and `Film.new`, and src/ways.stet says
   what joined means. Counting and drawing the marks is only tested.
+- With `--threshold`, a cooling's point is its first step from a reading that hasn't reached the level
+  to one that has, and it has none only if there's no such step. The claims are on
+  `Cooling.find_crossing`. Comparing a printed mean with the level, splitting a run into coolings and
+  keeping a repeated temperature's last reading are only tested.
 
 The gaps:
 - **From size 16 up, which includes the default, the code that hands work to the cores is only
@@ -175,4 +199,5 @@ Only tested:
 - A film's widths, paths, live shares and usable shares match a plain search of one sample. film.csv
   and the side views show each sample's own.
 - `--film` changes neither the other results nor the other saved files.
+- `--threshold` changes only the line on the point of separation, and no saved file.
 - `--film` fits in 5 GiB at size 512, and at most doubles the default run's time (slow/film.sh).
