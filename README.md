@@ -163,16 +163,16 @@ Proved for every size, seed and sample, apart from the gaps below:
 - With `--film`, an atom is marked as live exactly when it's joined to its own electrode in its own
   sample, by a way of any length. The claims are on `Grid.of` and `Film.new`, and src/ways.stet says
   what joined means. Counting and drawing the marks is only tested.
-- With `--threshold`, a cooling's point is its first step from a reading that hasn't reached the level
-  to one that has, and it has none only if there's no such step. The claims are on
-  `Cooling.find_crossing`. Comparing a printed mean with the level, splitting a run into coolings and
-  keeping a repeated temperature's last reading are only tested.
+- With `--threshold`, the search of a cooling finds its first rise to the level, whenever it has one.
+  The claims are on `Cooling.find_crossing`. The rest is only tested: which readings make up a
+  cooling, whether a printed mean is below the level, and reporting the earliest cooling's point.
 
 The gaps:
 - **From size 16 up, which includes the default, the code that hands work to the cores is only
-  tested.** That's `Agenda.share_out` and Stet's `parallel.work_through`. What's said above about
-  sweeps is proved with a short loop in their place, `Agenda.act_out`, which does the same jobs in
-  any order that cores could. Below size 16, the proof is of the code that runs.
+  tested.** Four of the rules above rely on it: keeping the number of B, zero temperature, matching
+  the plain version, and sharing among cores. They're proved with a stand-in, `Agenda.act_out`, which
+  does the same jobs in any order that cores could. What really runs is `Agenda.share_out` and Stet's
+  `parallel.work_through`. Below size 16, the proof is of the code that runs.
 - The model gets its chances and its random numbers in the same way as the code. So the proofs don't
   show that the chances are right above zero temperature, or that the numbers are random.
 - The proofs don't show that a run never panics or hangs.
@@ -192,7 +192,9 @@ Only tested:
 - The starting mix is random, the samples' random numbers are unrelated, and the errors match the
   scatter between seeds.
 - A seed still gives the same table, CSV and pictures as in the first version (test/answers.sh).
-- A stage adds less than 100 bytes to a run's memory, and `--out` leaves an earlier run alone.
+- A stage adds less than 100 bytes to a run's memory.
+- `--out` refuses a folder that has another run's results. It only looks as the run starts, so don't
+  move or replace the folder during a run.
 - Reading the options and the schedule, and turning the fraction into a number of B.
 - The point of separation comes from one cooling, and the pictures sort in order.
 - Turning the counts into clumping, and the table, the pictures, the CSV and the point of separation.
