@@ -67,3 +67,57 @@ These keep to the written rules, but could mislead a user.
   350 K to 300 K, with no word of the first crossing. Starting with `500@0,300:100:20` misses it too.
 - **A threshold within the noise reports a separation.** `--size 8 --attraction 0 --threshold 0.001`
   says that the ingredients separated between 380 K and 360 K, though nothing draws them apart.
+
+## 2027-01-07, of fe586b3, a second look
+The code is the same as above, so those four bugs are still open. I didn't try them again.
+
+### What I tried
+That review checked that the program follows its own model. I looked at whether the model favors any
+place or direction, and at the ways that a schedule might be written. These gave no further bug:
+- `--out` with nested, relative and odd paths, including one that isn't UTF-8, and 1,001 stages of
+  `--film` with 32 open files allowed. `--out new/../film` is refused if `new` doesn't exist yet.
+- Ctrl-C, SIGTERM and SIGHUP during a long stage, which all stop it at once.
+- A full or closed standard output. The files are still saved, and it says so at the end of the run,
+  though with exit code 101 and not 1.
+- Eight runs at once, and a run beside four busy programs.
+- `--compare` at sizes from 3 to 32 and at 0 K, where it was 35 to 324 times as fast.
+- `--film` at size 512 with B only just joined up (`--fraction 0.3116`) and the default reach, which
+  took 103 s against 41 s for an even mix.
+
+### Bug
+**5. A sudden cooling gathers B into bands, 8 sites apart and in fixed places.**
+
+    tmp/main --size 128 --fraction 0.1 --schedule 0 --out tmp/bands
+
+- Right: B is as likely at one site as at another. The mix starts at random and the faces wrap around,
+  so nothing in the crystal marks out a place. A simulator of my own that picks bonds at random gives
+  0.099 to 0.101 for the shares below, at size 64.
+- Seen: count the dark pixels of 001-0K.png over all 64 tiles, by x modulo 8. A tile's x is
+  (column − 6) modulo 134. Each share's standard error is about 0.0013.
+
+  | x modulo 8 | 0 | 1 | 2 | 3 | 4 | 5 | 6 | 7 |
+  |-|-|-|-|-|-|-|-|-|
+  | Share of B | 0.097 | 0.106 | 0.108 | 0.109 | 0.105 | 0.095 | 0.088 | 0.090 |
+
+- So the richest columns have 23% more B than the poorest. The bands are in the same places with seeds
+  2 and 3, at sizes 64 and 256, and after 10,000 sweeps. It's 24% at `--fraction 0.05`, 9% at 0.3, 13%
+  with `--schedule 100`, and 19% at room temperature with `--attraction 50 --schedule 300`.
+- I saw none before the first sweep, after 500 sweeps at 200 K or 500 K, or after a cooling in steps.
+- They're too faint to see by eye, but whoever measures the domains' spacing from the pictures would
+  find a period that isn't the mix's. `--film` judges the same crystal. Clumping moves little: it's
+  0.3667 at size 64, against 0.3609 from my simulator.
+
+### For the owner to decide
+These keep to the written rules, but could mislead a user.
+- **A ramp's short last step can lose the point.** `--attraction 18 --schedule 700:300:50` says 400 K
+  to 350 K. Ending at room temperature, `700:298:50`, gives the same rows and one more, but no clear
+  point, on four seeds of five. `500:199:50` and `--size 64 --schedule 500:199:20` lose theirs too.
+  Each is one ramp with the same sweeps throughout, as README.md advises.
+- **A wait that's written as a repeated temperature draws the point to it.** `--sweeps 50` says 260 K
+  to 220 K. Add `--schedule 500:220:20,200,200,200,200,200,180:100:20`, and it says 220 K to 200 K,
+  which is only where it waited. The ticket in bb102ad called that answer a fault for a wait that's
+  written with `@`, and `200@250` in place of the repeats does show no point.
+- **A comma in a number silently runs another schedule.** `--schedule 500:100:20@1,000` makes one sweep
+  at each stage, adds a stage at 0 K, and says 220 K to 140 K. With `@1000` it's 280 K to 260 K.
+  The table doesn't show the sweeps, and the program prints its own counts with commas.
+  `--sweeps 1,000` is refused.
