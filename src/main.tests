@@ -1,7 +1,9 @@
 // These tests run the real main on a simulated machine.
+import crc
 import server/scenarios {
   CommandResult, check_concurrent, read_file, read_file_bytes, remove_file, run_command, write_file,
 }
+import sim
 import ./choices { Choices }
 import ./lattice { Lattice }
 import ./physics { Chances }
@@ -540,6 +542,29 @@ test "two runs that start together don't share a folder" with scenarios {
   with_tool(() => {
     options = "--size 3 --schedule 300@0 --out run"
     check_concurrent("{options} --film", "{options} --seed 2{each("", " --film")}")
+  })
+}
+
+// The files in a folder, each with a checksum of its contents.
+fn files_in(folder: Str) -> List<(Text, u32)> {
+  names = io.list_names("./{folder}")
+  names.map(name => (name, crc.crc32(0, io.read("./{folder}/{name}"))))
+}
+
+test "--out leaves alone a second run that has taken its folder's name" with scenarios {
+  options = "--size 3 --sweeps 1 --schedule 500:300:100"
+  with_tool(() => {
+    (_, second) = sim.pause_at_file_operation(
+      30,
+      1m,
+      () => run_command("{options} --out film"),
+      _ => {
+        io.rename("film", "moved")
+        expect run_command("{options} --seed 2 --out film").exit_code == 0
+        files_in("film")
+      },
+    )
+    expect second == files_in("film")
   })
 }
 
