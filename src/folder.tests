@@ -21,3 +21,23 @@ test "a number in the table or the CSV has a sign just when it rounds to below z
   expect io.read_text("run/clumping.csv").lines()[1]
     == "1,300,0,{saved},0.00000000" + ",{saved}".repeat(64)
 }
+
+fn Folder.add_stage(edit self, clumping: F64) {
+  @add(Stage { temperature: 300, sweeps: 0 }, reading_of(clumping), Lattice.mixed(3, 1, 1))
+}
+
+// A copy leaves the file's identity as it was, and may leave its size too.
+test "a run saves nothing more once another's CSV is copied over its own" {
+  var ours = Folder.create("run", 9), theirs = Folder.create("other", 9)
+  for _ in 0..each(0, 2) { ours.add_stage(0.25) }
+  for _ in 0..each(1, 2, 3) { theirs.add_stage(0.5) }
+
+  copied = io.read("other/clumping.csv")
+  file = io.open_to_write("run/clumping.csv")
+  file.resize(0)
+  file.add(copied)
+  names = io.list_names("run")
+
+  expect ours.add_stage(0.25) fails io.Error { path: "run/clumping.csv", reason: :changed, .. }
+  expect io.read("run/clumping.csv") == copied and io.list_names("run") == names
+}

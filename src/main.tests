@@ -568,6 +568,99 @@ test "--out leaves alone a second run that has taken its folder's name" with sce
   })
 }
 
+const first_options = "--size 3 --schedule 300@1 --film"
+
+// One run has all of the first's pictures, and the other has none of their names.
+const second_options: List<Text> = [first_options, "--size 3 --schedule 400@1 --seed 2"]
+
+// That run makes fewer file operations than this.
+const max_operations = 130
+
+// Calls `meddle` while that run is paused just before one of its file operations, if it makes so
+// many. The run has to finish, or else stop and name its folder.
+fn meddle_with_run(operation: Int, meddle: fn()) -> CommandResult? {
+  io.make_folders("run")
+  (run, meddled) = sim.pause_at_file_operation(
+    operation,
+    1m,
+    () => run_command("{first_options} --out run"),
+    _ => meddle(),
+  )
+  if meddled is none { return none }
+
+  expect operation < max_operations
+  expect run.exit_code == 0 or (run.exit_code == 1 and run.stderr.starts_with("alloys: \"run"))
+  run
+}
+
+fn saved_alone(options: Str, folder: Str) -> List<(Text, u32)> {
+  expect run_command("{options} --out {folder}").exit_code == 0
+  files_in(folder)
+}
+
+test "whenever a run's folder is replaced, the new one keeps just its own results" with scenarios {
+  set_time_limit(120s)
+  (operation, options) = (each(1..=max_operations), each(second_options))
+  is_removed = each(false, true)
+  with_tool(() => {
+    theirs = saved_alone(options, "finished")
+    first = meddle_with_run(operation, () => {
+      if is_removed {
+        io.remove_tree("run")
+        io.rename("finished", "run")
+      } else {
+        io.rename("run", "moved")
+        expect run_command("{options} --out run").exit_code == 0
+      }
+    }) else return
+
+    expect files_in("run") == theirs
+
+    // Only a run that hadn't begun is stopped by a rename.
+    if not is_removed and first.stdout != "" {
+      expect first.exit_code == 0 and files_in("moved") == saved_alone(first_options, "alone")
+    }
+  })
+}
+
+test "whenever a run's folder is emptied for a second run, the two don't share it" with scenarios {
+  set_time_limit(120s)
+  (operation, options) = (each(1..=max_operations), each(second_options))
+  with_tool(() => {
+    _ = meddle_with_run(operation, () => {
+      // As `rm run/*` does.
+      for name in io.list_names("run") {
+        if not name.starts_with(".") { io.remove("run/{name}") }
+      }
+
+      second = run_command("{options} --out run")
+      write_file("refusal", if second.exit_code == 0 { "" } else { second.stderr })
+    }) else return
+
+    if read_file("refusal") == "" {
+      expect files_in("run") == saved_alone(options, "alone")
+    } else {
+      // The first run was adding a file, and the second found it. The first may have stopped early.
+      expect (read_file("refusal") else "").contains("exists")
+      _ = saved_alone(first_options, "alone")
+      for name in io.list_names("run") {
+        expect io.read("alone/{name}").starts_with(io.read("run/{name}"))
+      }
+    }
+  })
+}
+
+test "whenever a file is moved into a run's folder, it stays as it is" with scenarios {
+  set_time_limit(120s)
+  operation = each(1..=max_operations)
+  name = each("clumping.csv", "film.csv", "001-300K.png", "side-001-300K.png")
+  with_tool(() => {
+    write_file("theirs", "hours of work\n")
+    _ = meddle_with_run(operation, () => io.rename("theirs", "run/{name}")) else return
+    expect read_file("run/{name}") == "hours of work\n"
+  })
+}
+
 test "--threshold: the point is where clumping reaches it" with scenarios {
   with_tool(() => {
     run = run_command("--size 16 --schedule 400:200:20 --sweeps 200 --threshold 0.33")
