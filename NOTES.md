@@ -15,7 +15,8 @@
 7. The numbers and pictures that I'm shown are those of the crystal that was simulated.
 8. The two temperatures of a reported point come from one cooling, and no rise in clumping from one
    cooling into the next counts toward it.
-9. `--out` never overwrites an earlier run's results, or mixes with them.
+9. `--out` never overwrites another run's results, or mixes with them, even if its folder is replaced
+   during the run.
 10. An atom counts as live exactly when it's joined to its own electrode in its own sample, however
     long and winding the way.
 11. `--film` only looks: the crystal, its clumping, the point of separation, clumping.csv and the
@@ -49,6 +50,8 @@
 - `--out` saves each stage as it ends, and refuses a folder that already has a clumping.csv or a
   stage's picture, however far its number was padded. With or without `--film`, it also refuses a
   film.csv or a side view, even one whose number has fewer than three digits.
+- A run that starts in a folder that was just emptied waits for any picture that the folder's last
+  run is still saving there, and is refused if that picture arrives.
 - A width's clumping is compared with 0.1 exactly, so rounding never decides a tie. A sample that
   first gets there at half the size isn't capped.
 - `--reach` without `--film` is a bad option, even if it's the default. So is `--film` above size 512.

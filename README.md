@@ -42,6 +42,13 @@ Two more to try:
 A picture is named for its stage and temperature, as in 001-500K.png. The numbers are padded to the
 length of the run's last one, and to three digits at least, so the pictures sort in order.
 
+`--out` refuses a folder that has another run's results. If you rename or move the folder on its disk
+during a run, the run goes on saving in it, and leaves alone whatever takes the old name. The run stops
+with exit code 1, and a message that names the folder as you gave it, when it next saves and finds that:
+- the folder has been removed,
+- one of its CSVs has been moved, removed, replaced or added to, or
+- a picture's name is already taken. That picture is never overwritten.
+
 ## Reading the results
 The crystal is simple cubic, and its faces wrap around. Neighbors swap by Kawasaki's rule, with a
 chance of 1 / (1 + exp(ΔE / kT)). Each sample has its own start and its own random numbers.
@@ -193,8 +200,10 @@ Only tested:
   scatter between seeds.
 - A seed still gives the same table, CSV and pictures as in the first version (test/answers.sh).
 - A stage adds less than 100 bytes to a run's memory.
-- `--out` refuses a folder that has another run's results. It only looks as the run starts, so don't
-  move or replace the folder during a run.
+- `--out` keeps runs out of each other's results, at whatever moment a folder is renamed, removed or
+  emptied. But `cp` and `mv` don't wait for a run. If they put files into its own folder in the
+  instant between its last look and its write, one picture may land beside them, or one stage's rows
+  in a CSV that was copied over its own.
 - Reading the options and the schedule, and turning the fraction into a number of B.
 - The point of separation comes from one cooling, and the pictures sort in order.
 - Turning the counts into clumping, and the table, the pictures, the CSV and the point of separation.

@@ -2,53 +2,76 @@
 import io
 import ./experiment { Reading }
 import ./lattice { Lattice }
+import ./own_csv { OwnCsv }
 import ./physics { Thousandths, sample_count }
 import ./pictures { Sheet }
 import ./report
 import ./schedule { Stage }
 import ./scores { Score }
 
-pub type Folder { path: Path, stage_count: Int, stages_saved: Int = 0 }
+// A picture has this name until it's whole.
+const draft = ".picture.saving~"
+
+// The folder is held open, so it's the same one whatever becomes of its name. It's this run's for
+// as long as this run's CSVs are in it. A run locks it from looking at its files until it has added
+// one, so that another run can't take it over in between.
+pub type Folder {
+  place: io.Folder,
+  clumping: OwnCsv,
+  film: OwnCsv?,
+  stage_count: Int,
+  stages_saved: Int = 0,
+}
 
 // Fails if the folder has any of an earlier run's results, which may have taken hours.
 pub fn Folder.create(path: Path, stage_count: Int, has_film: Bool = false) -> Folder {
-  samples = List.filled_by(sample_count, sample => "sample_{sample}").join(",")
-  io.make_folders(path)
-  for name in io.list_names(path) {
-    if is_picture_name(name) or is_side_view_name(name) or name == "film.csv" {
-      fail io.error("{path}/{name}", :exists)
-    }
-  }
+  place = io.Folder.open_or_create(path)
+  refuse_results(place)  // This spares waiting for the lock of a run that's suspended.
+  _lock = place.lock()
+  refuse_results(place)
+  place.remove(draft)  // A run that was killed may have left one.
 
-  io.save_new("{path}/clumping.csv", "stage,kelvin,sweeps,clumping,error,{samples}\n")
-  if has_film {
-    io.save_new(
-      "{path}/film.csv",
+  samples = List.filled_by(sample_count, sample => "sample_{sample}").join(",")
+  clumping = OwnCsv.create(place, "clumping.csv", "stage,kelvin,sweeps,clumping,error,{samples}\n")
+  film: OwnCsv? = if has_film {
+    OwnCsv.create(
+      place,
+      "film.csv",
       "stage,kelvin,sample,width,capped,a_path,b_path,a_live,b_live,usable\n",
     )
+  } else {
+    none
   }
 
-  Folder { path, stage_count }
+  Folder { place, clumping, film, stage_count }
+}
+
+fn refuse_results(place: io.Folder) {
+  for name in place.list_names() {
+    if is_picture_name(name) or is_side_view_name(name) or name is "clumping.csv" | "film.csv" {
+      fail place.error(name, :exists)
+    }
+  }
 }
 
 pub fn Folder.add(edit self, stage: Stage, reading: Reading, lattice: Lattice) {
   number = @stages_saved + 1
   kelvins = report.short(stage.temperature)
   name = picture_name(number, "{@stage_count}".size, stage.temperature)
-  io.save_with("{@path}/{name}", add => Sheet.of(lattice).write(add))
+  @save_picture(name, Sheet.of(lattice))
 
   values =
     ([reading.mean(), reading.error()] + reading.clumping).map(value => report.fixed(value, 8))
-  io.append_lines("{@path}/clumping.csv", "{number},{kelvins},{stage.sweeps},{values.join(",")}\n")
+  @clumping.add(@place, "{number},{kelvins},{stage.sweeps},{values.join(",")}\n")
   @stages_saved = number
 }
 
 // Saves how the stage that was last added would work as a film.
-pub fn Folder.add_film(self, stage: Stage, side_view: Sheet, samples: [Score]) {
+pub fn Folder.add_film(edit self, stage: Stage, side_view: Sheet, samples: [Score]) {
   require @stages_saved > 0
 
   name = picture_name(@stages_saved, "{@stage_count}".size, stage.temperature)
-  io.save_with("{@path}/side-{name}", add => side_view.write(add))
+  @save_picture("side-{name}", side_view)
 
   var rows = ""
   for sample, score in samples {
@@ -58,7 +81,28 @@ pub fn Folder.add_film(self, stage: Stage, side_view: Sheet, samples: [Score]) {
     rows.add("{@stages_saved},{report.short(stage.temperature)},{sample},{cells.join(",")}\n")
   }
 
-  io.append_lines("{@path}/film.csv", rows)
+  edit film = @film else panic("the folder was created for a film")
+  film.add(@place, rows)
+}
+
+fn Folder.save_picture(self, name: Str, sheet: Sheet) {
+  _lock = @place.lock()
+  @check_is_ours()
+  @place.stage_with(name, at: draft, add => sheet.write(add))
+
+  // Writing takes a while, and someone who moves files in doesn't wait for the lock.
+  {
+    @check_is_ours()
+    @place.rename_new(draft, name)
+  } catch e {
+    @place.remove(draft)
+    fail e
+  }
+}
+
+fn Folder.check_is_ours(self) {
+  @clumping.check(@place)
+  if @film is some(film) { film.check(@place) }
 }
 
 // `width` is the length of the run's last stage number, so that its pictures sort by name.

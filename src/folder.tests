@@ -41,3 +41,23 @@ test "a run saves nothing more once another's CSV is copied over its own" {
   expect ours.add_stage(0.25) fails io.Error { path: "run/clumping.csv", reason: :changed, .. }
   expect io.read("run/clumping.csv") == copied and io.list_names("run") == names
 }
+
+test "a row that doesn't fit on the disk leaves no part of itself" {
+  var folder = Folder.create("run", 9)
+  before = io.read("run/clumping.csv")
+  Fs.free_bytes = 5
+  expect folder.clumping.add(folder.place, "a row that's too long\n") fails io.Error {
+    reason: :full,
+    ..,
+  }
+
+  expect io.read("run/clumping.csv") == before
+}
+
+test "a killed run's draft of a picture doesn't stop the next run" {
+  io.make_folders("run")
+  io.save("run/{draft}", "half a picture")
+  var folder = Folder.create("run", 1)
+  folder.add_stage(0.25)
+  expect io.list_names("run") == ["001-300K.png", "clumping.csv"]
+}
