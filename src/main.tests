@@ -127,6 +127,30 @@ test "options that make no sense are refused" with scenarios {
   })
 }
 
+test "a comma in a number of --schedule is refused" with scenarios {
+  stages = each("500:100:20@1,000", "1,000:100:50", "100:1,000:50", "'300@1, 050'")
+  with_tool(() => {
+    run = run_command("--size 8 --schedule {stages}")
+    expect run.exit_code == 2 and run.stdout == ""
+    expect run.stderr.contains("--schedule") and run.stderr.contains("without commas")
+  })
+}
+
+test "a part of --schedule may still be 0, begin with 0. or follow a number" with scenarios {
+  with_tool(() => {
+    run = run_command("--size 8 --sweeps 3 --schedule 300@1,500,0.5,0@50,0")
+    expect run.exit_code == 0
+    expect run.stdout.lines()[4..10] == [
+      "      300    0.1362  0.0024  ██████▊",
+      "      500    0.1406  0.0031  ███████",
+      "      0.5    0.3793  0.0022  ███████████████████",
+      "        0    0.4892  0.0030  ████████████████████████▌",
+      "        0    0.4894  0.0030  ████████████████████████▌",
+      "",
+    ]
+  })
+}
+
 test "--compare checks a sample against the plain version" with scenarios {
   with_tool(() => {
     run = run_command("--size 4 --schedule 400:0:200@2 --compare --sample 63")
