@@ -43,3 +43,28 @@ test "a bad part is named" {
   )
   expect Schedule.parse("400,{part}") fails InvalidPart { text: part }
 }
+
+fn is_refused(text: Str) -> Bool {
+  _ = Schedule.parse(text) catch _ { return true }
+  false
+}
+
+type Group = Int where 0 <= it <= 999
+
+// With 100 or more after it, as in 300@1,500, a comma can't be told from one between two parts.
+test "a number with a comma is refused anywhere, if it shows" (thousands: Group, rest: Group) {
+  form = each("N", "N@5", "300@N", "N:100:50", "500:N:50", "500:100:N", "500:100:20@N")
+  (before, after) = each(("", ""), ("0,", ",0.5"))
+  space = each("", " ", "  ")
+  number = 1000 * max(thousands, 1) + rest
+
+  expect not is_refused(before + form.replace("N", "{number}") + after)
+  if rest < 100 {
+    written = number.with_commas().replace(",", ",{space}")
+    expect is_refused(before + form.replace("N", written) + after)
+  }
+}
+
+test "zeros that don't begin a part, or have no digit after them, are valid" {
+  expect stages("0,0.05, 0@050,0:010:010") == "0@9 0.05@9 0@50 0@9 10@9"
+}
