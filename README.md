@@ -39,6 +39,10 @@ Two more to try:
 | `--reach` | 5 | With `--film`, the most steps from a usable atom to a junction |
 | `--out` | | A folder for clumping.csv, which has every sample's readings, and a PNG of all 64 slices at each stage (B is dark) |
 
+Write a schedule's numbers without commas. A part that begins with 0 and then another digit is refused,
+which catches `300@1,000`. But not every such comma shows: `300@1,500` means one sweep at 300 K, and
+then a stage at 500 K.
+
 A picture is named for its stage and temperature, as in 001-500K.png. The numbers are padded to the
 length of the run's last one, and to three digits at least, so the pictures sort in order.
 

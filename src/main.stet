@@ -61,10 +61,16 @@ fn read_setup(options: Options) -> Setup {
 
 fn read_schedule(options: Options) -> Schedule {
   Schedule.parse(options.schedule) catch e {
-    fail cli.invalid(
-      "alloys",
-      "the part {e.text} of --schedule isn't like 300, 500:100:20 or 300@1000. A temperature is from 0 to 1000000, with up to three decimals, and a step is above 0",
-    )
+    fail match e {
+      schedule.InvalidPart(part) => cli.invalid(
+        "alloys",
+        "the part {part.text} of --schedule isn't like 300, 500:100:20 or 300@1000. A temperature is from 0 to 1000000, with up to three decimals, and a step is above 0",
+      )
+      schedule.SplitNumber(part) => cli.invalid(
+        "alloys",
+        "the part {part.text} of --schedule begins with 0 and another digit. Numbers are written without commas, as in 1000",
+      )
+    }
   }
 }
 

@@ -13,8 +13,16 @@ pub data Stage { temperature: Kelvin, sweeps: Sweeps }
 
 pub data InvalidPart { text: Text }
 
+// A part that begins like the 000 of 1,000.
+pub data SplitNumber { text: Text }
+
 // Each part is T or FROM:TO:STEP, and may end in @SWEEPS.
 pub fn Schedule.parse(text: Str) -> Schedule {
+  // This comes first, since the comma in 100:1,000:50 also spoils the part before it.
+  for part in text.split(',') {
+    if part.trim().bytes is ['0', '0'..='9', ..] { fail SplitNumber { text: part } }
+  }
+
   var ramps = List<Ramp>()
   for part in text.split(',') {
     ramps.push(parse_ramp(part.trim()) else fail InvalidPart { text: part })
