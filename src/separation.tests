@@ -143,6 +143,81 @@ test "a noisy curve's peak is found, in any number of steps" {
   }
 }
 
+// The rule at its plainest, which searches afresh after each peak that's too warm.
+fn plain_peak(points: [Point], critical_kelvins: F64) -> Finding {
+  errors = margin(points.size * points.size.bit_width())
+  var spans = List<Span>()
+  for power in 0..points.size.bit_width() {
+    for to in (1 << power)..points.size {
+      from = to - (1 << power)
+      rise = points[to].mean - points[from].mean
+      doubt = errors * points[from].error.hypot(points[to].error)
+      drop = F64((points[from].temperature - points[to].temperature).units)
+      spans.push(Span { from, to, least: (rise - doubt) / drop, most: (rise + doubt) / drop })
+    }
+  }
+
+  loop {
+    // The sort is stable, so a tie goes to the span of fewest steps, and then to the warmest.
+    ranked = spans.sorted_by(span => -span.least)
+    peak = ranked.first() else return :unclear
+    (warmer, colder) = (points[peak.from].temperature, points[peak.to].temperature)
+    if F64(colder.units) / 1000.0 < critical_kelvins {
+      slower = spans.filter(span => span.most < peak.least)
+      is_clear = peak.least > 0.0
+        and slower.any(span => span.to <= peak.from)
+        and slower.any(span => span.from >= peak.to)
+      return if is_clear { :between(warmer, colder) } else { :unclear }
+    }
+
+    spans.retain(span => span.from >= peak.to)
+  }
+}
+
+// With so few choices, and rises that floats hold exactly, spans often tie.
+data Step { extra_kelvins: Few, sixteenths: Few, is_noisy: Bool }
+
+test "the fastest rise is the plain search's, wherever it stops being too warm" (
+  steps: List<Step>,
+) {
+  var points = List<Point>(), temperature: Kelvin = 1_000_000, mean = 0.0
+  for step in steps {
+    temperature -= Kelvin.units(1000 * (1 + step.extra_kelvins))
+    mean += F64(step.sixteenths) / 16.0
+    points.push(Point { temperature, mean, error: if step.is_noisy { 0.002 } else { 0.0 } })
+  }
+
+  for point in points {
+    critical_kelvins = F64(point.temperature.units) / 1000.0
+    expect Cooling { points }.find_peak(critical_kelvins) == plain_peak(points, critical_kelvins)
+  }
+}
+
+type Shape = flat | straight | slowing | quickening | jagged | stairs
+
+fn Shape.mean_at(self, step: Int) -> F64 {
+  match self {
+    :flat => 0.0
+    :straight => F64(step) / 32_768.0
+    :slowing => F64(step).sqrt() / 200.0
+    :quickening => (F64(step) / 32_768.0).powi(2)
+    :jagged => F64(step % 2) / 8.0
+    :stairs => F64(step / 8) / 4096.0
+  }
+}
+
+// A search that goes over the cooling again for each of its stages runs out of the test's time.
+test "a long cooling is judged promptly, whatever its shape" {
+  (shape, error) = (each(Shape.all), each(0.0, 0.001))
+  points = List.filled_by(30_000, step => Point {
+    temperature: Kelvin.units(1_000_000 - 10 * step),
+    mean: shape.mean_at(step),
+    error,
+  })
+
+  expect Cooling { points }.find_peak(314.1) == :unclear
+}
+
 fn crossing_in(curve: [(Int, F64)], threshold: Threshold) -> Finding {
   find_in_run(with_sweeps(readings_of(curve), 500), :reaching(threshold))
 }
