@@ -204,6 +204,7 @@ Only tested:
   scatter between seeds.
 - A seed still gives the same table, CSV and pictures as in the first version (test/answers.sh).
 - A stage adds less than 100 bytes to a run's memory.
+- A run of 90,000 stages ends within two seconds of its last row.
 - `--out` keeps runs out of each other's results, at whatever moment a folder is renamed, removed or
   emptied. But `cp` and `mv` don't wait for a run. If they put files into its own folder in the
   instant between its last look and its write, one picture may land beside them, or one stage's rows

@@ -104,15 +104,8 @@ fn Point.has_reached(self, threshold: Threshold) -> Bool {
 
 // A peak only counts if the rise is clearly slower both before and after it.
 fn Cooling.find_peak(self, critical_kelvins: F64) -> Finding {
-  var start = 0
-  var peak = @steepest_from(start) else return :unclear
-
-  // Nothing separates above the critical temperature. A peak there is the crystal settling from
-  // how the cooling found it, so only what follows it counts.
-  while F64(@points[peak.to].temperature.units) / 1000.0 >= critical_kelvins {
-    start = peak.to
-    peak = @steepest_from(start) else return :unclear
-  }
+  start = @settled_at(critical_kelvins)
+  peak = @steepest_from(start) else return :unclear
 
   var is_slower_before = false, is_slower_after = false
   @each_span_from(start, span => {
@@ -127,22 +120,50 @@ fn Cooling.find_peak(self, critical_kelvins: F64) -> Finding {
   }
 }
 
-fn Cooling.steepest_from(self, start: Int) -> Span? {
-  var steepest: Span? = none
-  @each_span_from(start, span => {
-    if not (steepest is some(best) and best.least >= span.least) { steepest = span }
+// Nothing separates above the critical temperature. A peak there is the crystal settling from how
+// the cooling found it, so only what follows it counts. Returns where the last such peak ends.
+fn Cooling.settled_at(self, critical_kelvins: F64) -> Int {
+  // There may be such a peak at every step, so one pass finds where the steepest span from each
+  // point on ends.
+  var peak_ends = List.filled(max(@points.size - 1, 0), 0), steepest: Span? = none
+  @each_span_from(0, span => {
+    best = span.steeper(steepest)
+    peak_ends[span.from] = best.to
+    steepest = best
   })
 
+  var start = 0
+  while peak_ends.get(start) is some(end)
+      and F64(@points[end].temperature.units) / 1000.0 >= critical_kelvins {
+    start = end
+  }
+
+  start
+}
+
+fn Cooling.steepest_from(self, start: Int) -> Span? {
+  var steepest: Span? = none
+  @each_span_from(start, span => { steepest = span.steeper(steepest) })
   steepest
 }
 
+// A tie goes to the span of fewer steps, and then to the warmer one.
+fn Span.steeper(self, rival: Span?) -> Span {
+  other = rival else return self
+  if @least != other.least {
+    return if @least > other.least { self } else { other }
+  }
+
+  if (@to - @from, @from) < (other.to - other.from, other.from) { self } else { other }
+}
+
 // Small steps are lost in the noise, so this also spans 2, 4, 8 and more of them. A long schedule
-// has too many spans to keep.
+// has too many spans to keep. Those that start coldest come first.
 fn Cooling.each_span_from(self, start: Int, visit: fn(Span)) {
   errors = margin(@points.size * @points.size.bit_width())
-  var gap = 1
-  while start + gap < @points.size {
-    for from in start..@points.size - gap {
+  for from in reverse start..@points.size {
+    var gap = 1
+    while from + gap < @points.size {
       (warm, cold) = (@points[from], @points[from + gap])
       rise = cold.mean - warm.mean
       doubt = errors * warm.error.hypot(cold.error)
@@ -153,9 +174,9 @@ fn Cooling.each_span_from(self, start: Int, visit: fn(Span)) {
         least: (rise - doubt) / drop,
         most: (rise + doubt) / drop,
       })
-    }
 
-    gap *= 2
+      gap *= 2
+    }
   }
 }
 
