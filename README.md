@@ -73,6 +73,15 @@ cooling that has a clear one. If none has, there's no clear point.
 Without `--threshold`, the point is where clumping rose fastest, and is a wider range where the
 readings are noisy.
 
+- **Use equal steps, end on a whole one, and repeat no temperature, or else use `--threshold`.**
+  Clumping grows with time too, so a short step or a wait can pass for a fast rise. Many uneven
+  schedules do get the right point, but nothing warns you of those that don't:
+  - Finer steps draw the point to them. `500:200:20,199.5:195:0.5,180:100:20` says 200 K to 199 K,
+    where the default run says 280 K to 260 K. A wait that's written as `200,200,200` can do so too.
+  - They can invent one. `--size 64 --fraction 0.02 --sweeps 2 --schedule 1000,500,310:250:5` says
+    310 K to 305 K of a mix that never separates.
+  - A short last step can lose it. With `--attraction 18`, `700:300:50` has a point, and `700:298:50`
+    has none.
 - Keep the same sweeps from well above the point to well below it. `500:240:20,220:100:20@3000`
   changes them too near the point, and shows none.
 - A later cooling starts from whatever the earlier stages left, and not from a fresh mix. If they
