@@ -87,6 +87,24 @@ readings are noisy.
 - A later cooling starts from whatever the earlier stages left, and not from a fresh mix. If they
   left clumps, heat for long enough to dissolve them, or the point may only be where they regrew.
 
+### A sudden cooling leaves bands
+If an uneven mix drops straight to far below where it separates, its ingredients gather in faint bands.
+They come from the fixed order in which a sweep offers its swaps, so **their period isn't the mix's
+own.** In the pictures they run from top to bottom, and repeat about every 8 columns (exactly, if the
+size is a multiple of 8).
+
+With `--size 128 --fraction 0.1 --schedule 0`, B's share of a column runs from 0.088 to 0.109, where it
+should be 0.1 everywhere. So the richest columns have 23% more B than the poorest. It's 9% with
+`--fraction 0.3`, and 14% with `--schedule 500,0`. What counts as cold depends on the attraction, so
+`--attraction 50 --schedule 300` has bands too, of nearly 20%. `--film` judges the same crystal.
+
+**The error doesn't include the bands.** They're in the same places in every sample and for every seed,
+so more runs won't average them out.
+
+To avoid them, cool in steps from above the point of separation, with plenty of sweeps at each. No fixed
+bands were seen with `500:0:50` at the default sweeps, or with an even mix. With `--sweeps 1`, that
+schedule still leaves bands of 8%.
+
 ## Choosing what counts as separated
 The fastest rise only shows once a run has gone well past it. With `--threshold X`, the point is where
 the mean clumping first rises to X: a stage that reads below X, and the next, which reads X or more.
