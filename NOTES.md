@@ -1,9 +1,7 @@
 # Notes
 
 ## Open questions
-- Should `--threshold` count a rise at a stage that's warmer than the one before, or has different
-  sweeps? Its ticket says only "a stage that reads below X, and the next", but rule 8 forbids that
-  rise, so it doesn't count. `400@100,250@200` shows no point, even if its rows lie either side of X.
+None.
 
 ## Rules that must always hold
 1. Every sample keeps exactly its starting number of each ingredient, which is the number I asked for.
@@ -14,7 +12,7 @@
 6. The same options give me the same results, on any number of cores.
 7. The numbers and pictures that I'm shown are those of the crystal that was simulated.
 8. The two temperatures of a reported point come from one cooling, and no rise in clumping from one
-   cooling into the next counts toward it.
+   cooling into the next counts toward it. That holds with `--threshold` too.
 9. `--out` never overwrites another run's results, or mixes with them, even if its folder is replaced
    during the run.
 10. An atom counts as live exactly when it's joined to its own electrode in its own sample, however

@@ -73,6 +73,20 @@ test "a change of sweeps isn't taken for the point of separation" with scenarios
   })
 }
 
+test "uneven steps can still find the point of separation" with scenarios {
+  with_tool(() => {
+    expect conclusion_of("--size 24 --sweeps 3 --schedule 400,399,375:50:25")
+      == "The ingredients separated fastest between 200 K and 150 K."
+  })
+}
+
+test "a very dilute mix has no point of separation" with scenarios {
+  with_tool(() => {
+    expect conclusion_of("--size 12 --fraction 0.002 --sweeps 1 --schedule 500:100:10")
+      == "This schedule shows no clear point of separation."
+  })
+}
+
 test "heating first doesn't hide the point of separation" with scenarios {
   with_tool(() => {
     expect conclusion_of("--size 12 --schedule 300,500:100:50 --sweeps 100")
@@ -812,6 +826,15 @@ test "--threshold takes its point from the earliest cooling that rises to it" wi
 
     expect conclusion_of("{options} 200@0,250,900,240,800,230")
       == "The ingredients separated between 900 K and 240 K, where clumping reached 0.3."
+  })
+}
+
+test "--threshold doesn't count a rise just where the sweeps change" with scenarios {
+  with_tool(() => {
+    lines = run_command("--size 12 --schedule 400@100,250@200 --threshold 0.33").stdout.lines()
+    expect lines[4].starts_with("      400    0.2043 ")
+    expect lines[5].starts_with("      250    0.4783 ")
+    expect lines.last_items(2)[0] == "This schedule shows no clear point of separation."
   })
 }
 
