@@ -528,20 +528,18 @@ test "each row of film.csv is its own sample's at its own stage" with scenarios 
     for sample in 0..64 {
       for stage, crystal in plain_stages(sample) {
         (width, is_capped) = plain_film.width(crystal)
-        live = plain_film.live(crystal).keys()
-        live_a = live.filter(site => not crystal.holds_b(site))
-        live_b = live.filter(site => crystal.holds_b(site))
+        expected = plain_film.paths_and_shares(crystal, 1)
         expect lines[1 + 64 * stage + sample].split(',').map(cell => "{cell}") == [
           "{stage + 1}",
           "{[400, 150][stage]}",
           "{sample}",
           width.to_fixed(8),
           "{Int(is_capped)}",
-          "{Int(live_a.any(site => site.z == 3))}",
-          "{Int(live_b.any(site => site.z == 0))}",
-          (F64(live_a.size) / 48.0).to_fixed(8),
-          (F64(live_b.size) / 16.0).to_fixed(8),
-          (F64(plain_film.usable(crystal, 1).size) / 64.0).to_fixed(8),
+          "{Int(expected.has_a_path)}",
+          "{Int(expected.has_b_path)}",
+          expected.a_live.to_fixed(8),
+          expected.b_live.to_fixed(8),
+          expected.usable.to_fixed(8),
         ]
       }
     }

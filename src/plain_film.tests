@@ -1,4 +1,5 @@
-// The ticket's words for one sample of a film, an atom at a time. It shares nothing with the code.
+// README.md's definitions of a film's columns, worked out for one sample an atom at a time. This
+// shares nothing with the code that it checks.
 import ./plain { Crystal, Site }
 
 pub fn sites(crystal: Crystal) -> List<Site> {
@@ -21,6 +22,28 @@ pub fn usable(crystal: Crystal, reach: Int) -> Set<Site> {
   })
 
   within(crystal, in_junctions, reach)
+}
+
+pub data PathsAndShares {
+  has_a_path: Bool,
+  has_b_path: Bool,
+  a_live: F64,
+  b_live: F64,
+  usable: F64,
+}
+
+pub fn paths_and_shares(crystal: Crystal, reach: Int) -> PathsAndShares {
+  atoms = crystal.is_b.size
+  joined = live(crystal).keys()
+  live_a = joined.filter(site => not crystal.holds_b(site))
+  live_b = joined.filter(site => crystal.holds_b(site))
+  PathsAndShares {
+    has_a_path: live_a.any(site => site.z == crystal.edge - 1),
+    has_b_path: live_b.any(site => site.z == 0),
+    a_live: F64(live_a.size) / F64(atoms - crystal.b_count()),
+    b_live: F64(live_b.size) / F64(crystal.b_count()),
+    usable: F64(usable(crystal, reach).size) / F64(atoms),
+  }
 }
 
 // Returns the width, and whether it's capped. A clumping is `kept` out of `mixed`, in whole

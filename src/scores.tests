@@ -19,13 +19,10 @@ test "a sample's paths and shares are the plain version's" (
   setup = Setup { edge, b_count, attraction: 12, seed }
   score = measure(Film.new(Grid.of(mixed)), setup, reach)[sample]
 
-  crystal = mixed.crystal(sample)
-  live = plain_film.live(crystal).keys()
-  live_a = live.filter(site => not crystal.holds_b(site))
-  live_b = live.filter(site => crystal.holds_b(site))
-  expect score.has_a_path == live_a.any(site => site.z == edge - 1)
-  expect score.has_b_path == live_b.any(site => site.z == 0)
-  expect score.a_live == F64(live_a.size) / F64(sites - b_count)
-  expect score.b_live == F64(live_b.size) / F64(b_count)
-  expect score.usable == F64(plain_film.usable(crystal, reach).size) / F64(sites)
+  expected = plain_film.paths_and_shares(mixed.crystal(sample), reach)
+  expect score.has_a_path == expected.has_a_path
+  expect score.has_b_path == expected.has_b_path
+  expect score.a_live == expected.a_live
+  expect score.b_live == expected.b_live
+  expect score.usable == expected.usable
 }
