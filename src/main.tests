@@ -17,6 +17,11 @@ fn refusal(message: Str) -> CommandResult {
   CommandResult { exit_code: 2, stderr: "alloys: {message} (see --help)\n" }
 }
 
+// The line on the point of separation. With --compare, that's elsewhere.
+fn conclusion_in(run: CommandResult) -> Text { run.stdout.lines().last_items(2)[0] }
+
+fn conclusion_of(options: Str) -> Text { conclusion_in(run_command(options)) }
+
 test "it prints a row for each temperature" with scenarios {
   with_tool(() => {
     run = run_command("--size 3 --fraction 0.07 --schedule 0.5:0:0.5 --sweeps 100")
@@ -45,8 +50,7 @@ test "the seed decides the results" with scenarios {
 test "a mix that doesn't separate has no point of separation, however fine the steps"
     with scenarios {
   with_tool(() => {
-    run = run_command("--size 5 --fraction 0.024 --schedule 310:300:0.01 --sweeps 10")
-    expect run.stdout.lines().last_items(2)[0]
+    expect conclusion_of("--size 5 --fraction 0.024 --schedule 310:300:0.01 --sweeps 10")
       == "This schedule shows no clear point of separation."
   })
 }
@@ -54,14 +58,11 @@ test "a mix that doesn't separate has no point of separation, however fine the s
 test "measuring the starting mix doesn't hide the point of separation" with scenarios {
   with_tool(() => {
     for start in ["", "470@0,"] {
-      run = run_command("--size 8 --schedule {start}460:100:40 --sweeps 100")
-      expect run.stdout.lines().last_items(2)[0]
+      expect conclusion_of("--size 8 --schedule {start}460:100:40 --sweeps 100")
         == "The ingredients separated fastest between 260 K and 180 K."
     }
   })
 }
-
-fn conclusion_of(options: Str) -> Text { run_command(options).stdout.lines().last_items(2)[0] }
 
 test "a change of sweeps isn't taken for the point of separation" with scenarios {
   options = each(
@@ -187,23 +188,6 @@ test "--out saves each stage's numbers and picture" with scenarios {
   })
 }
 
-test "--out never replaces an earlier run" with scenarios {
-  with_tool(() => {
-    write_file("earlier/clumping.csv", "hours of work\n")
-    run = run_command("--size 3 --schedule 0@1 --out earlier")
-    expect run.exit_code == 1 and run.stdout == "" and run.stderr.contains("exists")
-    expect read_file("earlier/clumping.csv") == "hours of work\n"
-  })
-}
-
-test "--out keeps an earlier run's pictures after its CSV has been moved" with scenarios {
-  with_tool(() => {
-    write_file("earlier/001-0K.png", "hours of work")
-    _ = run_command("--size 3 --schedule 0@1 --out earlier")
-    expect read_file("earlier/001-0K.png") == "hours of work"
-  })
-}
-
 test "--out refuses a folder just when some of an earlier run is left in it" with scenarios {
   names = ["clumping.csv", "001-1000000K.png", "002-0.5K.png"].map(name => "run/{name}")
   is_left = [each(false, true), each(false, true), each(false, true)]
@@ -228,33 +212,31 @@ test "--out refuses a folder just when some of an earlier run is left in it" wit
   })
 }
 
-test "--out refuses an earlier run's picture, however long that run was" with scenarios {
-  number = each("001", "999", "0001", "0999", "1000", "01000", "10000", "0000000001")
-  name = "{number}-1000K.png"
-  with_tool(() => {
-    write_file("film/{name}", "an earlier picture")
-    run = run_command("--size 3 --schedule 300@1 --out film")
-    expect run.exit_code == 1 and run.stdout == "" and run.stderr.contains(name)
-    expect read_file("film/{name}") == "an earlier picture"
-    expect read_file("film/clumping.csv") is none
-  })
+fn expect_refused_beside(name: Str) {
+  write_file("run/{name}", "hours of work")
+  run = run_command("--size 3 --schedule 300@1 --out run")
+  expect run.exit_code == 1 and run.stdout == ""
+  expect run.stderr.contains(name) and run.stderr.contains("exists")
+  expect read_file("run/{name}") == "hours of work"
+  expect io.list_names("run").size == 1
 }
 
-test "--out refuses an earlier run's film.csv or side view, and adds nothing" with scenarios {
+test "--out refuses an earlier run's picture, however long that run was" with scenarios {
+  number = each("001", "999", "0001", "0999", "1000", "01000", "10000", "0000000001")
+  with_tool(() => expect_refused_beside("{number}-1000K.png"))
+}
+
+test "--out refuses any one of an earlier run's files, and adds nothing" with scenarios {
   name = each(
+    "clumping.csv",
+    "001-300K.png",
     "film.csv",
     "side-001-300K.png",
     "side-0002-450K.png",
     "side-2-0.5K.png",
     "side-10000-0K.png",
   )
-  with_tool(() => {
-    write_file("run/{name}", "hours of work")
-    run = run_command("--size 3 --schedule 300@1 --out run")
-    expect run.exit_code == 1 and run.stdout == "" and run.stderr.contains(name)
-    expect read_file("run/{name}") == "hours of work"
-    expect read_file("run/clumping.csv") is none and read_file_bytes("run/001-300K.png") is none
-  })
+  with_tool(() => expect_refused_beside(name))
 }
 
 test "--out accepts a folder whose names only look like a film's" with scenarios {
@@ -589,12 +571,17 @@ fn files_in(folder: Str) -> List<(Text, u32)> {
 
 test "--out leaves alone a second run that has taken its folder's name" with scenarios {
   options = "--size 3 --sweeps 1 --schedule 500:300:100"
+
+  // By this operation the first run has made the folder its own, and all of its pictures and rows
+  // are still to come, so it could do the most harm.
+  operation = 30
   with_tool(() => {
     (_, second) = sim.pause_at_file_operation(
-      30,
+      operation,
       1m,
       () => run_command("{options} --out film"),
       _ => {
+        expect io.list_names("film") == ["clumping.csv"]
         io.rename("film", "moved")
         expect run_command("{options} --seed 2 --out film").exit_code == 0
         files_in("film")
@@ -794,7 +781,7 @@ test "--threshold goes by the mean as it's printed" with scenarios {
   with_tool(() => {
     run = run_command("--size 12 --schedule 400:200:50 --sweeps 50 --seed 17 --threshold 0.241")
     expect run.stdout.lines()[5].starts_with("      350    0.2410 ")
-    expect run.stdout.lines().last_items(2)[0]
+    expect conclusion_in(run)
       == "The ingredients separated between 400 K and 350 K, where clumping reached 0.241."
   })
 }
@@ -829,10 +816,10 @@ test "--threshold takes its point from the earliest cooling that rises to it" wi
 
 test "--threshold doesn't count a rise just where the sweeps change" with scenarios {
   with_tool(() => {
-    lines = run_command("--size 12 --schedule 400@100,250@200 --threshold 0.33").stdout.lines()
-    expect lines[4].starts_with("      400    0.2043 ")
-    expect lines[5].starts_with("      250    0.4783 ")
-    expect lines.last_items(2)[0] == "This schedule shows no clear point of separation."
+    run = run_command("--size 12 --schedule 400@100,250@200 --threshold 0.33")
+    expect run.stdout.lines()[4].starts_with("      400    0.2043 ")
+    expect run.stdout.lines()[5].starts_with("      250    0.4783 ")
+    expect conclusion_in(run) == "This schedule shows no clear point of separation."
   })
 }
 
