@@ -16,6 +16,10 @@ test "options that make no sense are refused" with scenarios {
 
     run = run_command("--schedule 300,3:4")
     expect run.exit_code == 2 and run.stderr.contains("the part 3:4 of --schedule")
+
+    no_step = run_command("--size 8 --schedule 300,500:100:0")
+    expect no_step.exit_code == 2 and no_step.stdout == ""
+    expect no_step.stderr.contains("the part 500:100:0 of --schedule")
   })
 }
 

@@ -67,6 +67,48 @@ test "--out saves each stage's numbers and picture" with scenarios {
   })
 }
 
+test "--out adds a film's files beside the user's own, and no later run joins them" with scenarios {
+  own_names = ["notes.txt", "300K.png", "side-view.png"]
+  with_tool(() => {
+    for name in own_names { write_file("run/{name}", "my own\n") }
+
+    run = run_command("--size 7 --fraction 0.4 --schedule 400,150 --sweeps 8 --film --out run")
+    expect run.exit_code == 0
+    expect run.stdout == """
+      64 samples of 7 x 7 x 7 sites, each with 206 A and 137 B
+      Attraction 12 meV, seed 1
+
+         kelvin  clumping   error   width  A path  B path  A live  B live  usable
+            400    0.1815  0.0050    1.52      64      63  0.9983  0.9503  0.9789
+            150    0.4231  0.0046    2.10      64      63  0.9995  0.9881  0.9950
+
+      Sample 0 at z = 0, with B filled in:
+
+      400 K           150 K
+      ┌───────┐       ┌───────┐
+      │▄▀▀█  ▀│       │█▀▀▀█  │
+      │  ▀ ▄  │       │    █  │
+      │▄  ▀█  │       │█▄   ▄█│
+      │ ▀ ▀▀▀▀│       │▀▀▀▀▀  │
+      └───────┘       └───────┘
+
+      This schedule shows no clear point of separation.
+      An even mix would start to separate at 314.1 K, given endless room and time.
+
+      """
+    expect own_names.all(name => read_file("run/{name}") == "my own\n")
+    expect io.list_names("run") == [
+      "001-400K.png", "002-150K.png", "300K.png", "clumping.csv", "film.csv", "notes.txt",
+      "side-001-400K.png", "side-002-150K.png", "side-view.png",
+    ]
+
+    before = files_in("run")
+    again = run_command("--size 3 --schedule 300@1 --out run")
+    expect again.exit_code == 1 and again.stdout == "" and again.stderr.contains("exists")
+    expect files_in("run") == before
+  })
+}
+
 test "--out refuses a folder just when some of an earlier run is left in it" with scenarios {
   names = ["clumping.csv", "001-1000000K.png", "002-0.5K.png"].map(name => "run/{name}")
   is_left = [each(false, true), each(false, true), each(false, true)]

@@ -86,3 +86,111 @@ test "--compare checks a sample against the plain version" with scenarios {
     expect run_command("--compare --sample 64") == refusal("--sample: has to be from 0 to 63")
   })
 }
+
+test "a large crystal's corner is drawn, and --compare has the last line" with scenarios {
+  with_tool(() => {
+    run = run_command("--size 37 --fraction 0.2 --schedule 150@3 --sample 63 --compare")
+    expect run.exit_code == 0
+    expect run.stdout == """
+      64 samples of 37 x 37 x 37 sites, each with 40,522 A and 10,131 B
+      Attraction 12 meV, seed 1
+
+         kelvin  clumping   error  0 = mixed                            separated = 1
+            150    0.2431  0.0003  ████████████▏
+
+      Sample 63 at z = 0 (a corner, 36 sites wide), with B filled in:
+
+      150 K
+      ┌────────────────────────────────────┐
+      │  ▄ ▀    ▄        ▀   █ ▄  ▄█  █ ▄  │
+      │     ██  █▄             ▀▀ ▀▀  ▄    │
+      │  ▀   ▀▀▀▀           ▀   █▄  ▄▀  ▄▄▄│
+      │  █   ▄  ▄▄  ▄ ▄  ▀▀▀   █    ▀▀     │
+      │     ▄█▄    ▄█▀     ▄        ▄ ▄    │
+      │     █ █  ▀ ▀█▄   ▀   ▀▀▀  ▄   ▀   ▄│
+      │   ▄████ ▄▄▄  ▀         ▄ ▄▄▄▄     ▀│
+      │▄ ▄▀▀      █▄    ▄▀▀ ▄█▄  ▀▀▄▄    ▄█│
+      │█▀███       █▀▀▀ ▄   █▀▀      ▄█▀ ██│
+      │  ███▀       ▀  ▄▀  ▄   ▀         ▀█│
+      │▄   ▀ ▀    █▄▄  ▀   ▀▀██▄▄ ▀   ▄ ▄▄▄│
+      │   ▄       ▀   ▄▄   ▄▄▄▄        ▀█▄ │
+      │ ▄▀▀▀ ▀   ▄▄  ▀▄▄▄▄▄  ▀█           ▀│
+      │█▀           ▄ ▀  ██   ▀ ▀▀▀██▀     │
+      │       ██                    ▀      │
+      │  ▀    ██▄ ▀  ▄  ▀       ▄▄▄     ▀  │
+      │  █  ▄▄      ▄▀▀   ▀▀        ▄    ▀ │
+      │  ▀                 ▄      ▀ ▀▀▀ █▄▄│
+      └────────────────────────────────────┘
+
+      This schedule shows no clear point of separation.
+      An even mix would start to separate at 314.1 K, given endless room and time.
+
+      Sample 63 matched the plain version at every site, after every stage.
+
+      """
+  })
+}
+
+test "a schedule may heat and then cool, in fractions of a kelvin" with scenarios {
+  with_tool(() => {
+    run = run_command(
+      "--size 7 --attraction 0.05 --schedule 0:2.5:1@4,2:0.25:0.75 --sweeps 6 --seed 0"
+    )
+    expect run.exit_code == 0
+    expect run.stdout == """
+      64 samples of 7 x 7 x 7 sites, each with 171 A and 172 B
+      Attraction 0.05 meV, seed 0
+
+         kelvin  clumping   error  0 = mixed                            separated = 1
+              0    0.3646  0.0035  ██████████████████▎
+              1    0.3113  0.0039  ███████████████▋
+              2    0.1713  0.0048  ████████▋
+            2.5    0.1237  0.0046  ██████▏
+              2    0.1578  0.0044  ███████▉
+           1.25    0.2542  0.0050  ████████████▊
+            0.5    0.4554  0.0036  ██████████████████████▊
+           0.25    0.5126  0.0029  █████████████████████████▋
+
+      Sample 0 at z = 0, with B filled in:
+
+      0 K             2 K             2 K             0.25 K
+      ┌───────┐       ┌───────┐       ┌───────┐       ┌───────┐
+      │▀██▀   │       │██▀  ▀ │       │█ █ █▄█│       │█▀  ███│
+      │██   ██│       │██   ▄ │       │  ▄ ▄▄ │       │▀   ██▀│
+      │█▄   █ │       │▄ █   ▀│       │██▀ ███│       │ ▄▄███▄│
+      │▀▀▀    │       │▀▀▀▀ ▀ │       │▀▀▀ ▀▀▀│       │▀▀▀▀▀▀▀│
+      └───────┘       └───────┘       └───────┘       └───────┘
+
+      This schedule shows no clear point of separation.
+      An even mix would start to separate at 1.3 K, given endless room and time.
+
+      """
+  })
+}
+
+test "with no attraction, nothing clumps even at zero temperature" with scenarios {
+  with_tool(() => {
+    run = run_command("--size 6 --attraction 0 --schedule 0@20")
+    expect run.exit_code == 0
+    expect run.stdout == """
+      64 samples of 6 x 6 x 6 sites, each with 108 A and 108 B
+      Attraction 0 meV, seed 1
+
+         kelvin  clumping   error  0 = mixed                            separated = 1
+              0   -0.0006  0.0045
+
+      Sample 0 at z = 0, with B filled in:
+
+      0 K
+      ┌──────┐
+      │ ▀ ▀█▀│
+      │▄ ▄▀▄█│
+      │  █▄ ▀│
+      └──────┘
+
+      This schedule shows no clear point of separation.
+      An even mix would start to separate at 0.0 K, given endless room and time.
+
+      """
+  })
+}
