@@ -2,10 +2,10 @@
 import io
 import ./experiment { Reading }
 import ./lattice { Lattice }
+import ./numerals
 import ./own_csv { OwnCsv }
 import ./physics { Thousandths, sample_count }
 import ./pictures { Sheet }
-import ./report
 import ./schedule { Stage }
 import ./scores { Score }
 
@@ -56,12 +56,12 @@ fn refuse_results(place: io.Folder) {
 
 pub fn Folder.add(edit self, stage: Stage, reading: Reading, lattice: Lattice) {
   number = @stages_saved + 1
-  kelvins = report.short(stage.temperature)
+  kelvins = numerals.short(stage.temperature)
   name = picture_name(number, "{@stage_count}".size, stage.temperature)
   @save_picture(name, Sheet.of(lattice))
 
   values =
-    ([reading.mean(), reading.error()] + reading.clumping).map(value => report.fixed(value, 8))
+    ([reading.mean(), reading.error()] + reading.clumping).map(value => numerals.fixed(value, 8))
   @clumping.add(@place, "{number},{kelvins},{stage.sweeps},{values.join(",")}\n")
   @stages_saved = number
 }
@@ -76,9 +76,9 @@ pub fn Folder.add_film(edit self, stage: Stage, side_view: Sheet, samples: [Scor
   var rows = ""
   for sample, score in samples {
     flags = [score.width.is_capped, score.has_a_path, score.has_b_path].map(flag => "{Int(flag)}")
-    shares = [score.a_live, score.b_live, score.usable].map(share => report.fixed(share, 8))
-    cells = [report.fixed(score.width.sites, 8)] + flags + shares
-    rows.add("{@stages_saved},{report.short(stage.temperature)},{sample},{cells.join(",")}\n")
+    shares = [score.a_live, score.b_live, score.usable].map(share => numerals.fixed(share, 8))
+    cells = [numerals.fixed(score.width.sites, 8)] + flags + shares
+    rows.add("{@stages_saved},{numerals.short(stage.temperature)},{sample},{cells.join(",")}\n")
   }
 
   edit film = @film else panic("the folder was created for a film")
@@ -107,7 +107,7 @@ fn Folder.check_is_ours(self) {
 
 // `width` is the length of the run's last stage number, so that its pictures sort by name.
 fn picture_name(stage_number: Int, width: Int, temperature: Thousandths) -> Text {
-  "{stage_number.zero_pad(max(width, 3))}-{report.short(temperature)}K.png"
+  "{stage_number.zero_pad(max(width, 3))}-{numerals.short(temperature)}K.png"
 }
 
 // The run that saved it may have had any number of stages.

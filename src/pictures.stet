@@ -2,9 +2,9 @@
 // view.
 import ./film { Film }
 import ./lattice { Lattice }
+import ./numerals
 import ./physics { Edge, Kelvin, Sample }
 import ./png { Color }
-import ./report
 
 const terminal_width = 80
 const max_snapshots = 4
@@ -67,7 +67,7 @@ pub fn gallery(snapshots: [Snapshot], sample: Sample, edge: Int) -> Text {
 
 fn Snapshot.framed(self) -> List<Text> {
   rule = "─".repeat(@width)
-  var lines: List<Text> = ["{report.short(@temperature)} K", "┌{rule}┐"]
+  var lines: List<Text> = ["{numerals.short(@temperature)} K", "┌{rule}┐"]
   for line in @lines { lines.push("│{line}│") }
   lines.push("└{rule}┘")
   lines

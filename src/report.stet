@@ -1,6 +1,7 @@
 // The words and numbers that are printed.
 import ./experiment { Reading, Setup }
-import ./physics { Thousandths, sample_count }
+import ./numerals { fixed, mean_cell, short }
+import ./physics { sample_count }
 import ./scores { Score }
 import ./separation { Finding }
 
@@ -45,8 +46,6 @@ fn clumping_columns(reading: Reading) -> Text {
     + fixed(reading.error(), 4).pad_start(8)
 }
 
-pub fn mean_cell(mean: F64) -> Text { fixed(mean, 4) }
-
 fn film_columns(cells: [Text]) -> Text { cells.map(cell => cell.pad_start(8)).join("") }
 
 pub fn conclusion(setup: Setup, finding: Finding) -> Text {
@@ -73,15 +72,6 @@ pub fn race(time: Duration, plain_time: Duration) -> Text {
 }
 
 fn seconds(time: Duration) -> Text { "{time.float_seconds().to_fixed(2)} s" }
-
-pub fn short(number: Thousandths) -> Text { number.text().without_trailing_zeros() }
-
-// A number that rounds to zero has no sign. Calling `round_to` first would also drop it, but could
-// change the last digit of other numbers.
-pub fn fixed(number: F64, places: Int) -> Text {
-  digits = number.abs().to_fixed(places)
-  if number < 0.0 and digits.to_float() != 0.0 { "-{digits}" } else { digits }
-}
 
 // Draws a share to an eighth of a character. A mix that's slightly below 0 by chance gets no bar.
 fn bar(share: F64) -> Text {

@@ -2,8 +2,8 @@
 // fastest, and then slows again, as the crystal comes apart. That's the peak of its heat capacity.
 // The user may choose a level of clumping to look for instead.
 import ./experiment { Reading }
+import ./numerals
 import ./physics { Kelvin, Thousandths }
-import ./report
 import ./schedule { Stage }
 
 pub type Threshold = Thousandths where 0 < it < 1, "has to be between 0 and 1"
@@ -98,7 +98,7 @@ spec fn Cooling.rises_at(self, to: Int, threshold: Threshold) -> Bool {
 
 // This goes by the table's own digits, so that the two can't round a mean differently.
 fn Point.has_reached(self, threshold: Threshold) -> Bool {
-  printed = TenThousandths.read(report.mean_cell(@mean)) else panic("a mean has four decimals")
+  printed = TenThousandths.read(numerals.mean_cell(@mean)) else panic("a mean has four decimals")
   printed.units >= 10 * threshold.units
 }
 

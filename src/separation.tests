@@ -1,4 +1,5 @@
 import random
+import ./report
 
 data Measured { stage: Stage, reading: Reading }
 
