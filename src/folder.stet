@@ -4,7 +4,8 @@ import ./experiment { Reading }
 import ./lattice { Lattice }
 import ./numerals
 import ./own_csv { OwnCsv }
-import ./physics { Thousandths, sample_count }
+import ./physics { sample_count }
+import ./picture_names { PictureNames }
 import ./pictures { Sheet }
 import ./schedule { Stage }
 import ./scores { Score }
@@ -19,7 +20,7 @@ pub type Folder {
   place: io.Folder,
   clumping: OwnCsv,
   film: OwnCsv?,
-  stage_count: Int,
+  names: PictureNames,
   stages_saved: Int = 0,
 }
 
@@ -43,12 +44,12 @@ pub fn Folder.create(path: Path, stage_count: Int, has_film: Bool = false) -> Fo
     none
   }
 
-  Folder { place, clumping, film, stage_count }
+  Folder { place, clumping, film, names: PictureNames.new(stage_count) }
 }
 
 fn refuse_results(place: io.Folder) {
   for name in place.list_names() {
-    if is_picture_name(name) or is_side_view_name(name) or name is "clumping.csv" | "film.csv" {
+    if picture_names.is_picture(name) or name is "clumping.csv" | "film.csv" {
       fail place.error(name, :exists)
     }
   }
@@ -57,8 +58,7 @@ fn refuse_results(place: io.Folder) {
 pub fn Folder.add(edit self, stage: Stage, reading: Reading, lattice: Lattice) {
   number = @stages_saved + 1
   kelvins = numerals.short(stage.temperature)
-  name = picture_name(number, "{@stage_count}".size, stage.temperature)
-  @save_picture(name, Sheet.of(lattice))
+  @save_picture(@names.slices(number, stage.temperature), Sheet.of(lattice))
 
   values =
     ([reading.mean(), reading.error()] + reading.clumping).map(value => numerals.fixed(value, 8))
@@ -70,8 +70,7 @@ pub fn Folder.add(edit self, stage: Stage, reading: Reading, lattice: Lattice) {
 pub fn Folder.add_film(edit self, stage: Stage, side_view: Sheet, samples: [Score]) {
   require @stages_saved > 0
 
-  name = picture_name(@stages_saved, "{@stage_count}".size, stage.temperature)
-  @save_picture("side-{name}", side_view)
+  @save_picture(@names.side_view(@stages_saved, stage.temperature), side_view)
 
   var rows = ""
   for sample, score in samples {
@@ -103,22 +102,4 @@ fn Folder.save_picture(self, name: Str, sheet: Sheet) {
 fn Folder.check_is_ours(self) {
   @clumping.check(@place)
   if @film is some(film) { film.check(@place) }
-}
-
-// `width` is the length of the run's last stage number, so that its pictures sort by name.
-fn picture_name(stage_number: Int, width: Int, temperature: Thousandths) -> Text {
-  "{stage_number.zero_pad(max(width, 3))}-{numerals.short(temperature)}K.png"
-}
-
-// The run that saved it may have had any number of stages.
-fn is_picture_name(name: Str) -> Bool {
-  (digits, some(kelvins)) = name.trim_suffix("K.png").cut('-') else return false
-  digits.to_int() is some(number)
-    and Thousandths.read(kelvins) is some(temperature)
-    and name == picture_name(number, digits.size, temperature)
-}
-
-// The added zeros let a number of one or two digits count too.
-fn is_side_view_name(name: Str) -> Bool {
-  name.strip_prefix("side-") is some(picture) and is_picture_name("00{picture}")
 }
