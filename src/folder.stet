@@ -1,10 +1,9 @@
 // Saves a run's results as it goes, so that a run that's stopped keeps the stages that it finished.
 import io
+import ./csvs
 import ./experiment { Reading }
 import ./lattice { Lattice }
-import ./numerals
 import ./own_csv { OwnCsv }
-import ./physics { sample_count }
 import ./picture_names { PictureNames }
 import ./pictures { Sheet }
 import ./schedule { Stage }
@@ -32,37 +31,21 @@ pub fn Folder.create(path: Path, stage_count: Int, has_film: Bool = false) -> Fo
   refuse_results(place)
   place.remove(draft)  // A run that was killed may have left one.
 
-  samples = List.filled_by(sample_count, sample => "sample_{sample}").join(",")
-  clumping = OwnCsv.create(place, "clumping.csv", "stage,kelvin,sweeps,clumping,error,{samples}\n")
-  film: OwnCsv? = if has_film {
-    OwnCsv.create(
-      place,
-      "film.csv",
-      "stage,kelvin,sample,width,capped,a_path,b_path,a_live,b_live,usable\n",
-    )
-  } else {
-    none
-  }
-
+  clumping = OwnCsv.create(place, csvs.clumping)
+  film: OwnCsv? = if has_film { OwnCsv.create(place, csvs.film) } else { none }
   Folder { place, clumping, film, names: PictureNames.new(stage_count) }
 }
 
 fn refuse_results(place: io.Folder) {
   for name in place.list_names() {
-    if picture_names.is_picture(name) or name is "clumping.csv" | "film.csv" {
-      fail place.error(name, :exists)
-    }
+    if picture_names.is_picture(name) or csvs.is_csv(name) { fail place.error(name, :exists) }
   }
 }
 
 pub fn Folder.add(edit self, stage: Stage, reading: Reading, lattice: Lattice) {
   number = @stages_saved + 1
-  kelvins = numerals.short(stage.temperature)
   @save_picture(@names.slices(number, stage.temperature), Sheet.of(lattice))
-
-  values =
-    ([reading.mean(), reading.error()] + reading.clumping).map(value => numerals.fixed(value, 8))
-  @clumping.add(@place, "{number},{kelvins},{stage.sweeps},{values.join(",")}\n")
+  @clumping.add(@place, csvs.clumping_row(number, stage, reading))
   @stages_saved = number
 }
 
@@ -71,17 +54,8 @@ pub fn Folder.add_film(edit self, stage: Stage, side_view: Sheet, samples: [Scor
   require @stages_saved > 0
 
   @save_picture(@names.side_view(@stages_saved, stage.temperature), side_view)
-
-  var rows = ""
-  for sample, score in samples {
-    flags = [score.width.is_capped, score.has_a_path, score.has_b_path].map(flag => "{Int(flag)}")
-    shares = [score.a_live, score.b_live, score.usable].map(share => numerals.fixed(share, 8))
-    cells = [numerals.fixed(score.width.sites, 8)] + flags + shares
-    rows.add("{@stages_saved},{numerals.short(stage.temperature)},{sample},{cells.join(",")}\n")
-  }
-
   edit film = @film else panic("the folder was created for a film")
-  film.add(@place, rows)
+  film.add(@place, csvs.film_rows(@stages_saved, stage, samples))
 }
 
 fn Folder.save_picture(self, name: Str, sheet: Sheet) {

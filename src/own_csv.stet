@@ -1,13 +1,14 @@
 // A CSV that this run created, and can tell from any other that takes its name.
 import io
+import ./csvs { Csv }
 
 // While the file is open, no other can have its identity, even if it's removed.
 pub type OwnCsv { name: Text, file: io.File, size: Size, last_lines: Text }
 
-pub fn OwnCsv.create(folder: io.Folder, name: Str, header: Str) -> OwnCsv {
-  folder.save_new(name, header)
-  file = folder.open_to_write(name, create: false)
-  OwnCsv { name, file, size: header.size, last_lines: header }
+pub fn OwnCsv.create(folder: io.Folder, csv: Csv) -> OwnCsv {
+  folder.save_new(csv.name, csv.header)
+  file = folder.open_to_write(csv.name, create: false)
+  OwnCsv { name: csv.name, file, size: csv.header.size, last_lines: csv.header }
 }
 
 // Fails unless the file is still in the folder, and ends as this run left it. A file that's copied
