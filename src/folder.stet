@@ -1,39 +1,31 @@
-// Saves a run's results as it goes, so that a run that's stopped keeps the stages that it finished.
+// Keeps a folder this run's own, so that two runs' results are never mixed or overwritten.
 import io
-import ./csvs
-import ./experiment { Reading }
-import ./lattice { Lattice }
+import ./csvs { Csv }
 import ./own_csv { OwnCsv }
-import ./picture_names { PictureNames }
+import ./picture_names
 import ./pictures { Sheet }
-import ./schedule { Stage }
-import ./scores { Score }
 
 // A picture has this name until it's whole.
 const draft = ".picture.saving~"
 
 // The folder is held open, so it's the same one whatever becomes of its name. It's this run's for
-// as long as this run's CSVs are in it. A run locks it from looking at its files until it has added
-// one, so that another run can't take it over in between.
-pub type Folder {
-  place: io.Folder,
-  clumping: OwnCsv,
-  film: OwnCsv?,
-  names: PictureNames,
-  stages_saved: Int = 0,
-}
+// as long as this run's `n` CSVs are in it. A run locks it from looking at its files until it has
+// added one, so that another run can't take it over in between.
+pub type Folder<n> { place: io.Folder, own_csvs: List<OwnCsv> } where own_csvs.size == n
+
+// A stage's rows for one CSV, and the picture that goes with them.
+pub data Entry { picture_name: Text, picture: Sheet, rows: Text }
 
 // Fails if the folder has any of an earlier run's results, which may have taken hours.
-pub fn Folder.create(path: Path, stage_count: Int, has_film: Bool = false) -> Folder {
+pub fn Folder.create<n>(path: Path, layouts: [Csv; n]) -> Folder<n> {
   place = io.Folder.open_or_create(path)
   refuse_results(place)  // This spares waiting for the lock of a run that's suspended.
   _lock = place.lock()
   refuse_results(place)
   place.remove(draft)  // A run that was killed may have left one.
 
-  clumping = OwnCsv.create(place, csvs.clumping)
-  film: OwnCsv? = if has_film { OwnCsv.create(place, csvs.film) } else { none }
-  Folder { place, clumping, film, names: PictureNames.new(stage_count) }
+  own_csvs = layouts.map(layout => OwnCsv.create(place, layout))
+  Folder { place, own_csvs }
 }
 
 fn refuse_results(place: io.Folder) {
@@ -42,23 +34,15 @@ fn refuse_results(place: io.Folder) {
   }
 }
 
-pub fn Folder.add(edit self, stage: Stage, reading: Reading, lattice: Lattice) {
-  number = @stages_saved + 1
-  @save_picture(@names.slices(number, stage.temperature), Sheet.of(lattice))
-  @clumping.add(@place, csvs.clumping_row(number, stage, reading))
-  @stages_saved = number
+// Takes an entry for each CSV, in the order that `create` was given them.
+pub fn Folder.add<n>(edit self, entries: [Entry; n]) {
+  for i, entry in entries {
+    @save_picture(entry.picture_name, entry.picture)
+    @own_csvs[i].add(@place, entry.rows)
+  }
 }
 
-// Saves how the stage that was last added would work as a film.
-pub fn Folder.add_film(edit self, stage: Stage, side_view: Sheet, samples: [Score]) {
-  require @stages_saved > 0
-
-  @save_picture(@names.side_view(@stages_saved, stage.temperature), side_view)
-  edit film = @film else panic("the folder was created for a film")
-  film.add(@place, csvs.film_rows(@stages_saved, stage, samples))
-}
-
-fn Folder.save_picture(self, name: Str, sheet: Sheet) {
+fn Folder.save_picture<n>(self, name: Str, sheet: Sheet) {
   _lock = @place.lock()
   @check_is_ours()
   @place.stage_with(name, at: draft, add => sheet.write(add))
@@ -73,7 +57,6 @@ fn Folder.save_picture(self, name: Str, sheet: Sheet) {
   }
 }
 
-fn Folder.check_is_ours(self) {
-  @clumping.check(@place)
-  if @film is some(film) { film.check(@place) }
+fn Folder.check_is_ours<n>(self) {
+  for csv in @own_csvs { csv.check(@place) }
 }

@@ -1,37 +1,26 @@
 import system { FakeDisk }
-import ./report
+import ./experiment { Reading }
+import ./lattice { Lattice }
+import ./schedule { Stage }
 
 with Fs, Disk, FileInfo, FileControl = FakeDisk.new()
 
-fn reading_of(clumping: F64) -> Reading {
-  Reading { temperature: 300, clumping: List.filled(64, clumping) }
-}
+fn create(path: Path) -> Folder<1> { Folder.create(path, [csvs.clumping]) }
 
-// The number is some units of the last place that's shown, give or take less than half of one.
-test "a number in the table or the CSV has a sign just when it rounds to below zero" {
-  units = each(-10, -1, 0, 1, 10)
-  near = F64(units) + each(-0.499, -1e-12, 0.0, 0.499)
-  sign = if units < 0 { "-" } else { "" }
-
-  cells = report.row(reading_of(near * 1e-4)).words().map(word => "{word}")
-  expect cells[1] == "{sign}0.{units.abs().zero_pad(4)}"
-
-  var folder = Folder.create("run", 1)
-  folder.add(Stage { temperature: 300, sweeps: 0 }, reading_of(near * 1e-8), Lattice.mixed(3, 1, 1))
-  saved = "{sign}0.{units.abs().zero_pad(8)}"
-  expect io.read_text("run/clumping.csv").lines()[1]
-    == "1,300,0,{saved},0.00000000" + ",{saved}".repeat(64)
-}
-
-fn Folder.add_stage(edit self, clumping: F64) {
-  @add(Stage { temperature: 300, sweeps: 0 }, reading_of(clumping), Lattice.mixed(3, 1, 1))
+fn entry(number: Int, clumping: F64) -> Entry {
+  reading = Reading { temperature: 300, clumping: List.filled(64, clumping) }
+  Entry {
+    picture_name: "00{number}-300K.png",
+    picture: Sheet.of(Lattice.mixed(3, 1, 1)),
+    rows: csvs.clumping_row(number, Stage { temperature: 300, sweeps: 0 }, reading),
+  }
 }
 
 // A copy leaves the file's identity as it was, and may leave its size too.
 test "a run saves nothing more once another's CSV is copied over its own" {
-  var ours = Folder.create("run", 9), theirs = Folder.create("other", 9)
-  for _ in 0..each(0, 2) { ours.add_stage(0.25) }
-  for _ in 0..each(1, 2, 3) { theirs.add_stage(0.5) }
+  var ours = create("run"), theirs = create("other")
+  for number in 1..=each(0, 2) { ours.add([entry(number, 0.25)]) }
+  for number in 1..=each(1, 2, 3) { theirs.add([entry(number, 0.5)]) }
 
   copied = io.read("other/clumping.csv")
   file = io.open_to_write("run/clumping.csv")
@@ -39,15 +28,20 @@ test "a run saves nothing more once another's CSV is copied over its own" {
   file.add(copied)
   names = io.list_names("run")
 
-  expect ours.add_stage(0.25) fails io.Error { path: "run/clumping.csv", reason: :changed, .. }
+  expect ours.add([entry(3, 0.25)]) fails io.Error {
+    path: "run/clumping.csv",
+    reason: :changed,
+    ..,
+  }
+
   expect io.read("run/clumping.csv") == copied and io.list_names("run") == names
 }
 
 test "a row that doesn't fit on the disk leaves no part of itself" {
-  var folder = Folder.create("run", 9)
+  var folder = create("run")
   before = io.read("run/clumping.csv")
   Fs.free_bytes = 5
-  expect folder.clumping.add(folder.place, "a row that's too long\n") fails io.Error {
+  expect folder.own_csvs[0].add(folder.place, "a row that's too long\n") fails io.Error {
     reason: :full,
     ..,
   }
@@ -58,7 +52,7 @@ test "a row that doesn't fit on the disk leaves no part of itself" {
 test "a killed run's draft of a picture doesn't stop the next run" {
   io.make_folders("run")
   io.save("run/{draft}", "half a picture")
-  var folder = Folder.create("run", 1)
-  folder.add_stage(0.25)
+  var folder = create("run")
+  folder.add([entry(1, 0.25)])
   expect io.list_names("run") == ["001-300K.png", "clumping.csv"]
 }

@@ -3,14 +3,11 @@ import cli
 import io
 import ./comparison { Comparison }
 import ./experiment { Experiment, Setup }
-import ./film { Film }
-import ./folder { Folder }
-import ./grid { Grid }
 import ./physics { Attraction, Edge, Sample }
-import ./pictures { Sheet, Snapshot }
-import ./report
+import ./pictures { Snapshot }
+import ./recorder { Recorder, Subject }
+import ./report { show }
 import ./schedule { Schedule, Sweeps }
-import ./scores { Score }
 import ./separation { Criterion, Search, Threshold }
 
 const default_reach = 5
@@ -79,35 +76,17 @@ fn read_criterion(options: Options) -> Criterion {
   :fastest_rise(physics.critical_temperature(options.attraction))
 }
 
-// No film has a way as long as the largest Int, so a greater reach gives the same results.
-fn read_reach(options: Options) -> Int {
-  steps = options.reach else return default_reach
-  steps.decimal().to_int() else Int.max_value()
-}
+fn read_subject(options: Options) -> Subject {
+  if not options.film { return :clumping }
+  steps = options.reach else return :film(default_reach)
 
-// Each row is shown as soon as it's known, since a run may take hours.
-fn show(lines: Str) {
-  Console.print(lines)
-  _ = Stdout.flush()
-}
-
-data Judgment { side_view: Sheet, samples: List<Score> }
-
-// The side view comes first, since scoring uses the film up.
-fn judge(experiment: Experiment, reach: Int) -> Judgment {
-  film = Film.new(Grid.of(experiment.lattice))
-  side_view = Sheet.side_view(film)
-  Judgment { side_view, samples: scores.measure(film, experiment.setup, reach) }
+  // No film has a way as long as the largest Int, so a greater reach gives the same results.
+  :film(steps.decimal().to_int() else Int.max_value())
 }
 
 fn cool(options: Options, setup: Setup, stages: Schedule) {
-  var saved: Folder? = if options.out is some(out) {
-    Folder.create(out.path(), stages.stage_count(), options.film)
-  } else {
-    none
-  }
-
-  show(report.heading(setup, options.film))
+  out = options.out?.path()
+  var recorder = Recorder.start(setup, read_subject(options), out, stages.stage_count())
   var experiment = Experiment.new(setup), time = 0s
   var search = Search.new(read_criterion(options))
   var snapshots = List<Snapshot>(), stages_done = 0
@@ -124,19 +103,7 @@ fn cool(options: Options, setup: Setup, stages: Schedule) {
     time += Clock.monotonic() - start
 
     reading = experiment.measure(stage.temperature)
-    judged: Judgment? = if options.film { judge(experiment, read_reach(options)) } else { none }
-    show(
-      if judged is some(film) {
-        report.film_row(reading, film.samples)
-      } else {
-        report.row(reading)
-      }
-    )
-    if edit saved is some(out) {
-      out.add(stage, reading, experiment.lattice)
-      if judged is some(film) { out.add_film(stage, film.side_view, film.samples) }
-    }
-
+    recorder.add(stages_done + 1, stage, reading, experiment)
     search.add(stage, reading)
     if to_draw.has(stages_done) {
       snapshots.push(Snapshot.new(experiment.lattice, options.sample, stage.temperature))

@@ -7,19 +7,28 @@ import ./separation { Finding }
 
 const bar_width = 50
 
-pub fn heading(setup: Setup, has_film: Bool) -> Text {
-  a_count = setup.site_count() - setup.b_count
-  last_columns = if has_film {
-    film_columns(["width", "A path", "B path", "A live", "B live", "usable"])
-  } else {
-    "  0 = mixed{"separated = 1".pad_start(bar_width - 9)}"
-  }
+// The lines appear at once, since a run may take hours.
+pub fn show(lines: Str) {
+  Console.print(lines)
+  _ = Stdout.flush()
+}
 
+pub fn heading(setup: Setup) -> Text {
+  "{clumping_heading(setup)}  0 = mixed{"separated = 1".pad_start(bar_width - 9)}"
+}
+
+pub fn film_heading(setup: Setup) -> Text {
+  clumping_heading(setup)
+    + film_columns(["width", "A path", "B path", "A live", "B live", "usable"])
+}
+
+fn clumping_heading(setup: Setup) -> Text {
+  a_count = setup.site_count() - setup.b_count
   """
     64 samples of {setup.edge} x {setup.edge} x {setup.edge} sites, each with {a_count.with_commas()} A and {setup.b_count.with_commas()} B
     Attraction {short(setup.attraction)} meV, seed {setup.seed}
 
-       kelvin  clumping   error{last_columns}
+       kelvin  clumping   error
     """
 }
 
