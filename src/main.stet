@@ -1,14 +1,14 @@
 import big
 import cli
 import io
-import ./comparison { Comparison }
-import ./experiment { Experiment, Setup }
+import ./experiment { Setup }
 import ./physics { Attraction, Edge, Sample }
-import ./pictures { Snapshot }
+import ./pictures { Gallery }
 import ./recorder { Recorder, Subject }
 import ./report { show }
 import ./schedule { Schedule, Sweeps }
 import ./separation { Criterion, Search, Threshold }
+import ./trial { Trial }
 
 const default_reach = 5
 
@@ -85,47 +85,28 @@ fn read_subject(options: Options) -> Subject {
 }
 
 fn cool(options: Options, setup: Setup, stages: Schedule) {
-  out = options.out?.path()
-  var recorder = Recorder.start(setup, read_subject(options), out, stages.stage_count())
-  var experiment = Experiment.new(setup), time = 0s
+  stage_count = stages.stage_count()
+  var recorder = Recorder.start(setup, read_subject(options), options.out?.path(), stage_count)
+  var trial = Trial.new(setup, compared: if options.compare { options.sample } else { none })
   var search = Search.new(read_criterion(options))
-  var snapshots = List<Snapshot>(), stages_done = 0
-  to_draw = pictures.stages_to_draw(stages.stage_count())
-  var comparison: Comparison? = if options.compare {
-    Comparison.new(experiment, options.sample)
-  } else {
-    none
-  }
+  var gallery = Gallery.new(options.sample, stage_count)
 
-  stages.each_stage(options.sweeps, stage => {
-    start = Clock.monotonic()
-    experiment.run(stage)
-    time += Clock.monotonic() - start
-
-    reading = experiment.measure(stage.temperature)
-    recorder.add(stages_done + 1, stage, reading, experiment)
+  stages.each_stage(options.sweeps, (number, stage) => {
+    reading = trial.run(stage)
+    recorder.add(number, stage, reading, trial.experiment)
     search.add(stage, reading)
-    if to_draw.has(stages_done) {
-      snapshots.push(Snapshot.new(experiment.lattice, options.sample, stage.temperature))
-    }
-
-    stages_done += 1
-    if edit comparison is some(plain) and not plain.follow(experiment, stage) {
-      panic("the sample differs from the plain version")
-    }
+    gallery.add(number, stage.temperature, trial.experiment.lattice)
+    trial.compare(stage)
   })
 
-  show("\n{pictures.gallery(snapshots, options.sample, setup.edge)}")
+  show("\n{gallery.draw(setup.edge)}")
   show("\n{report.conclusion(setup, search.finding())}")
   if options.compare {
     show("\nSample {options.sample} matched the plain version at every site, after every stage.")
   }
 
   // Times go to standard error, so that the same options always print the same output.
-  if experiment.sweeps_done > 0 and time > 0s {
-    io.print_error(report.speed(setup, experiment.sweeps_done, time))
-    if comparison is some(plain) { io.print_error(report.race(time, plain.plain_time)) }
-  }
+  for line in trial.speeds() { io.print_error(line) }
 }
 
 fn main() -> u8 {

@@ -14,9 +14,9 @@ const gutter = 3
 const max_snapshot_edge = 36
 
 // A slice drawn in text. A character is one site wide and two high, so that sites look square.
-pub data Snapshot { temperature: Kelvin, width: Int, lines: List<Text> }
+data Snapshot { temperature: Kelvin, width: Int, lines: List<Text> }
 
-pub fn Snapshot.new(lattice: Lattice, sample: Sample, temperature: Kelvin) -> Snapshot {
+fn Snapshot.new(lattice: Lattice, sample: Sample, temperature: Kelvin) -> Snapshot {
   width = min(lattice.edge, max_snapshot_edge)
   var lines = List<Text>()
   for y in 0..width by 2 {
@@ -40,20 +40,34 @@ table blocks(upper: Bool, lower: Bool) -> Str {
   false | false => " "
 }
 
-// Returns the first stage, the last, and some that are evenly spaced between them, counting from 0.
-pub fn stages_to_draw(stage_count: Int) -> List<Int> {
-  count = min(stage_count, max_snapshots)
-  List.filled_by(count, i => i * (stage_count - 1) / max(count - 1, 1))
+// One sample's slices at a few of a run's stages.
+pub type Gallery { sample: Sample, stage_numbers: List<Int>, snapshots: List<Snapshot> = [] }
+
+pub fn Gallery.new(sample: Sample, stage_count: Int) -> Gallery {
+  Gallery { sample, stage_numbers: stages_to_draw(stage_count) }
 }
 
-pub fn gallery(snapshots: [Snapshot], sample: Sample, edge: Int) -> Text {
-  require snapshots.size > 0
+// Returns the numbers of the first stage, the last, and some that are evenly spaced between them.
+fn stages_to_draw(stage_count: Int) -> List<Int> {
+  count = min(stage_count, max_snapshots)
+  List.filled_by(count, i => 1 + i * (stage_count - 1) / max(count - 1, 1))
+}
 
-  width = snapshots[0].width
+// Keeps the slice only if this is one of the stages to draw.
+pub fn Gallery.add(edit self, stage_number: Int, temperature: Kelvin, lattice: Lattice) {
+  if @stage_numbers.has(stage_number) {
+    @snapshots.push(Snapshot.new(lattice, @sample, temperature))
+  }
+}
+
+pub fn Gallery.draw(self, edge: Int) -> Text {
+  require @snapshots.size > 0
+
+  width = @snapshots[0].width
   corner = if width < edge { " (a corner, {width} sites wide)" } else { "" }
-  var out = "Sample {sample} at z = 0{corner}, with B filled in:"
+  var out = "Sample {@sample} at z = 0{corner}, with B filled in:"
 
-  frames = snapshots.map(snapshot => snapshot.framed())
+  frames = @snapshots.map(snapshot => snapshot.framed())
   column = max(width + 2, "1000000.000 K".size)
   for row in frames.chunks(if 4 * column + 3 * gutter <= terminal_width { 4 } else { 2 }) {
     out.add("\n")

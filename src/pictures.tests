@@ -17,19 +17,19 @@ test "a snapshot shows the sample's own sites" (seed: u64, sample: Sample) {
 }
 
 test stages_to_draw {
-  1 => [0]
-  3 => [0, 1, 2]
-  5 => [0, 1, 2, 4]
+  1 => [1]
+  3 => [1, 2, 3]
+  5 => [1, 2, 3, 5]
 }
 
 test "the gallery spreads its choices over the schedule" {
-  snapshots = stages_to_draw(10).map(i => Snapshot {
-    temperature: Kelvin.units(500 * (9 - i)),
+  snapshots = stages_to_draw(10).map(number => Snapshot {
+    temperature: Kelvin.units(500 * (10 - number)),
     width: 3,
     lines: ["▄ █", "▀  "],
   })
 
-  expect gallery(snapshots, 7, 3) == """
+  expect Gallery { ..Gallery.new(7, 10), snapshots }.draw(3) == """
     Sample 7 at z = 0, with B filled in:
 
     4.5 K           3 K             1.5 K           0 K
@@ -43,7 +43,8 @@ test "the gallery spreads its choices over the schedule" {
 test "the gallery fits a terminal, and says when it shows only a corner" {
   edge = each(15, 16, 36, 37)
   snapshot = Snapshot.new(Lattice.mixed(edge, 0, 1), 0, 300)
-  text = gallery(List.filled(each(1, 3, 5), snapshot), 0, edge)
+  snapshots = List.filled(each(1, 3, 5), snapshot)
+  text = Gallery { ..Gallery.new(0, snapshots.size), snapshots }.draw(edge)
   expect text.lines().all(line => line.char_count() <= 80)
   expect text.contains("a corner") == (edge == 37)
 }

@@ -31,12 +31,14 @@ pub fn Schedule.parse(text: Str) -> Schedule {
   Schedule { ramps }
 }
 
-// `sweeps` is for the parts that didn't give their own.
-pub fn Schedule.each_stage<E>(self, sweeps: Sweeps, visit: fn(Stage) fails E) {
+// Passes each stage with its number, from 1. `sweeps` is for the parts that didn't give their own.
+pub fn Schedule.each_stage<E>(self, sweeps: Sweeps, visit: fn(Int, Stage) fails E) {
+  var number = 0
   for ramp in @ramps {
     var temperature = ramp.from
     loop {
-      visit(Stage { temperature, sweeps: ramp.sweeps else sweeps })
+      number += 1
+      visit(number, Stage { temperature, sweeps: ramp.sweeps else sweeps })
       if temperature == ramp.to { break }
       temperature = ramp.after(temperature)
     }

@@ -1,6 +1,6 @@
 fn stages(text: Str) -> Text {
   var listed = List<Text>()
-  Schedule.parse(text).each_stage(9, stage => {
+  Schedule.parse(text).each_stage(9, (_, stage) => {
     listed.push("{stage.temperature.text().without_trailing_zeros()}@{stage.sweeps}")
   })
 
@@ -21,7 +21,11 @@ test "the count is the number of stages" (ramps: List<(u8, u8, u8)>) {
   parts = ramps.map(((from, to, step)) => "{from}:{to}:{step}.5")
   schedule = Schedule.parse((parts + ["300"]).join(","))
   var count = 0
-  schedule.each_stage(1, _ => { count += 1 })
+  schedule.each_stage(1, (number, _) => {
+    count += 1
+    expect number == count
+  })
+
   expect schedule.stage_count() == count
 }
 
