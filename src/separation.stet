@@ -26,13 +26,14 @@ pub type Search {
 }
 
 // The last reading at each temperature of one cooling.
-type Cooling { points: List<Point> = [] }
+type Cooling { summaries: List<Summary> = [] }
 
 type TenThousandths = Decimal(4)
 
-data Point { temperature: Kelvin, mean: F64, error: F64 }
+// A reading without its samples' own numbers, which a long cooling has no room for.
+data Summary { temperature: Kelvin, mean: F64, error: F64 }
 
-// The least and the most that clumping may have risen per millikelvin, from one point to a later
+// The least and the most that clumping may have risen per millikelvin, from one summary to a later
 // one.
 data Span { from: Int, to: Int, least: F64, most: F64 }
 
@@ -63,8 +64,8 @@ fn begins_cooling(stage: Stage, before: Stage) -> Bool {
 }
 
 fn Cooling.add(edit self, reading: Reading) {
-  if @points.last()?.temperature == reading.temperature { _ = @points.pop() }
-  @points.push(Point {
+  if @summaries.last()?.temperature == reading.temperature { _ = @summaries.pop() }
+  @summaries.push(Summary {
     temperature: reading.temperature,
     mean: reading.mean(),
     error: reading.error(),
@@ -73,15 +74,15 @@ fn Cooling.add(edit self, reading: Reading) {
 
 fn Cooling.find_crossing(self, threshold: Threshold) -> Finding {
   // The point is the first step that rises to the threshold, and there's none only if no step does.
-  claim if every to in 1..@points.size { not @rises_at(to, threshold) } { result == :unclear }
-  claim every to in 1..@points.size {
+  claim if every to in 1..@summaries.size { not @rises_at(to, threshold) } { result == :unclear }
+  claim every to in 1..@summaries.size {
     if @rises_at(to, threshold) and every earlier in 1..to { not @rises_at(earlier, threshold) } {
-      result == :reached(@points[to - 1].temperature, @points[to].temperature, threshold)
+      result == :reached(@summaries[to - 1].temperature, @summaries[to].temperature, threshold)
     }
   }
 
-  for to in 1..@points.size {
-    (warm, cold) = (@points[to - 1], @points[to])
+  for to in 1..@summaries.size {
+    (warm, cold) = (@summaries[to - 1], @summaries[to])
     if not warm.has_reached(threshold) and cold.has_reached(threshold) {
       return :reached(warm.temperature, cold.temperature, threshold)
     }
@@ -91,14 +92,16 @@ fn Cooling.find_crossing(self, threshold: Threshold) -> Finding {
 }
 
 spec fn Cooling.rises_at(self, to: Int, threshold: Threshold) -> Bool {
-  require 1 <= to < @points.size
+  require 1 <= to < @summaries.size
 
-  not @points[to - 1].has_reached(threshold) and @points[to].has_reached(threshold)
+  not @summaries[to - 1].has_reached(threshold) and @summaries[to].has_reached(threshold)
 }
 
 // This goes by the table's own digits, so that the two can't round a mean differently.
-fn Point.has_reached(self, threshold: Threshold) -> Bool {
+fn Summary.has_reached(self, threshold: Threshold) -> Bool {
   printed = TenThousandths.read(numerals.mean_cell(@mean)) else panic("a mean has four decimals")
+
+  // Each of the threshold's thousandths is ten of the printed mean's units.
   printed.units >= 10 * threshold.units
 }
 
@@ -114,7 +117,7 @@ fn Cooling.find_peak(self, critical_kelvins: F64) -> Finding {
   })
 
   if peak.least > 0.0 and is_slower_before and is_slower_after {
-    :between(@points[peak.from].temperature, @points[peak.to].temperature)
+    :between(@summaries[peak.from].temperature, @summaries[peak.to].temperature)
   } else {
     :unclear
   }
@@ -124,8 +127,8 @@ fn Cooling.find_peak(self, critical_kelvins: F64) -> Finding {
 // the cooling found it, so only what follows it counts. Returns where the last such peak ends.
 fn Cooling.settled_at(self, critical_kelvins: F64) -> Int {
   // There may be such a peak at every step, so one pass finds where the steepest span from each
-  // point on ends.
-  var peak_ends = List.filled(max(@points.size - 1, 0), 0), steepest: Span? = none
+  // summary on ends.
+  var peak_ends = List.filled(max(@summaries.size - 1, 0), 0), steepest: Span? = none
   @each_span_from(0, span => {
     best = span.steeper(steepest)
     peak_ends[span.from] = best.to
@@ -134,7 +137,7 @@ fn Cooling.settled_at(self, critical_kelvins: F64) -> Int {
 
   var start = 0
   while peak_ends.get(start) is some(end)
-      and F64(@points[end].temperature.units) / 1000.0 >= critical_kelvins {
+      and F64(@summaries[end].temperature.units) / 1000.0 >= critical_kelvins {
     start = end
   }
 
@@ -160,11 +163,11 @@ fn Span.steeper(self, rival: Span?) -> Span {
 // Small steps are lost in the noise, so this also spans 2, 4, 8 and more of them. A long schedule
 // has too many spans to keep. Those that start coldest come first.
 fn Cooling.each_span_from(self, start: Int, visit: fn(Span)) {
-  errors = margin(@points.size * @points.size.bit_width())
-  for from in reverse start..@points.size {
+  errors = margin(@summaries.size * @summaries.size.bit_width())
+  for from in reverse start..@summaries.size {
     var gap = 1
-    while from + gap < @points.size {
-      (warm, cold) = (@points[from], @points[from + gap])
+    while from + gap < @summaries.size {
+      (warm, cold) = (@summaries[from], @summaries[from + gap])
       rise = cold.mean - warm.mean
       doubt = errors * warm.error.hypot(cold.error)
       drop = F64((warm.temperature - cold.temperature).units)

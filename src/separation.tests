@@ -3,7 +3,7 @@ import ./report
 
 data Measured { stage: Stage, reading: Reading }
 
-fn find_in_run(run: [Measured], criterion: Criterion = :fastest_rise(314.1)) -> Finding {
+fn finding_of_run(run: [Measured], criterion: Criterion = :fastest_rise(314.1)) -> Finding {
   var search = Search.new(criterion)
   for measured in run { search.add(measured.stage, measured.reading) }
   search.finding()
@@ -16,7 +16,7 @@ fn with_sweeps(readings: [Reading], sweeps: Int) -> List<Measured> {
   })
 }
 
-fn find(readings: [Reading]) -> Finding { find_in_run(with_sweeps(readings, 500)) }
+fn peak_of_readings(readings: [Reading]) -> Finding { finding_of_run(with_sweeps(readings, 500)) }
 
 // Each reading has a standard error of about 0.001.
 fn readings_of(curve: [(Int, F64)]) -> List<Reading> {
@@ -26,40 +26,40 @@ fn readings_of(curve: [(Int, F64)]) -> List<Reading> {
   })
 }
 
-fn find_in(curve: [(Int, F64)]) -> Finding { find(readings_of(curve)) }
+fn peak_of_curve(curve: [(Int, F64)]) -> Finding { peak_of_readings(readings_of(curve)) }
 
 const s_curve: List<(Int, F64)> = [(400, 0.2), (350, 0.25), (300, 0.35), (250, 0.6), (200, 0.75)]
 
-test "it finds the steepest part of an S" { expect find_in(s_curve) == :between(300, 250) }
+test "it finds the steepest part of an S" { expect peak_of_curve(s_curve) == :between(300, 250) }
 
 test "a schedule that stops short of the peak, or starts past it, is unclear" {
-  expect find_in(s_curve[..4]) == :unclear
-  expect find_in(s_curve[2..]) == :unclear
-  expect find_in(s_curve[..each(0, 1)]) == :unclear
+  expect peak_of_curve(s_curve[..4]) == :unclear
+  expect peak_of_curve(s_curve[2..]) == :unclear
+  expect peak_of_curve(s_curve[..each(0, 1)]) == :unclear
 }
 
 test "noise isn't a peak" {
-  expect find_in([(400, 0.0), (300, -0.002), (299, 0.002), (200, 0.0)]) == :unclear
+  expect peak_of_curve([(400, 0.0), (300, -0.002), (299, 0.002), (200, 0.0)]) == :unclear
 }
 
 test "steps that are smaller than the noise still show the peak" {
   curve = List.filled_by(300, i => (400 - i, 0.3 + 0.2 * (F64(i - 150) / 60.0).tanh()))
-  expect find_in(curve) is :between(warmer, colder) and 290 > warmer > 250 > colder > 210
+  expect peak_of_curve(curve) is :between(warmer, colder) and 290 > warmer > 250 > colder > 210
 }
 
 test "a repeated temperature and a later heating change nothing" {
-  expect find_in([(400, 0.0)] + s_curve + [(201, 0.1), (200, 0.9)]) == :between(300, 250)
+  expect peak_of_curve([(400, 0.0)] + s_curve + [(201, 0.1), (200, 0.9)]) == :between(300, 250)
 }
 
 test "a jump that's too warm to be separation isn't reported" {
-  expect find_in([(900, 0.0), (850, 0.0), (800, 0.09), (750, 0.096)]) == :unclear
+  expect peak_of_curve([(900, 0.0), (850, 0.0), (800, 0.09), (750, 0.096)]) == :unclear
 }
 
 // The warm readings are a kelvin apart, and each is anything from 0 to 0.2.
 test "nothing that happens while it's too warm makes or hides a peak" (warm: List<u8>) {
   start = List.filled_by(warm.size, i => (400 + warm.size - i, 0.2 * F64(warm[i]) / 255.0))
-  expect find_in(start + s_curve) == :between(300, 250)
-  expect find_in(start + s_curve.map(((kelvins, _)) => (kelvins, 0.2))) == :unclear
+  expect peak_of_curve(start + s_curve) == :between(300, 250)
+  expect peak_of_curve(start + s_curve.map(((kelvins, _)) => (kelvins, 0.2))) == :unclear
 }
 
 type Few = Int where 0 <= it <= 2
@@ -96,8 +96,8 @@ fn coolings_of(run: [Measured]) -> List<List<Measured>> {
 
 test "a run's point is that of the earliest cooling that has one by itself" (pieces: List<Piece>) {
   run = pieces.flat_map(piece => piece.run())
-  findings = coolings_of(run).map(cooling => find_in_run(cooling))
-  expect find_in_run(run) == (findings.first_where(finding => finding != :unclear) else :unclear)
+  findings = coolings_of(run).map(cooling => finding_of_run(cooling))
+  expect finding_of_run(run) == (findings.first_where(finding => finding != :unclear) else :unclear)
 }
 
 test "a peak that takes two coolings to make is no point" {
@@ -107,12 +107,12 @@ test "a peak that takes two coolings to make is no point" {
   run = with_sweeps(readings[..cut], first) + with_sweeps(readings[cut..], second)
 
   // The peak needs the last four stages.
-  expect find_in_run(run) == if cut == 1 { Finding.between(300, 250) } else { :unclear }
+  expect finding_of_run(run) == if cut == 1 { Finding.between(300, 250) } else { :unclear }
 }
 
 // Cools from 300 K to 100 K. Each sample scatters around the curve, which gives a mean a standard
 // error of about 0.002.
-fn find_with_noise(steps: Int, seed: u64, curve: fn(F64) -> F64) -> Finding {
+fn peak_of_noisy_curve(steps: Int, seed: u64, curve: fn(F64) -> F64) -> Finding {
   var rng = random.new(seed), readings = List<Reading>()
   for step in 0..=steps {
     millikelvins = 300_000 - 200_000 * step / steps
@@ -123,7 +123,7 @@ fn find_with_noise(steps: Int, seed: u64, curve: fn(F64) -> F64) -> Finding {
     })
   }
 
-  find(readings)
+  peak_of_readings(readings)
 }
 
 // Noise can always win by a fluke, so these two have fixed seeds.
@@ -131,7 +131,7 @@ test "a noisy curve with no peak has no point of separation, in any number of st
   steps = each(20, 200, 2000, 20_000)
   slope = each(0.0, 0.003)
   for seed in 0..5 {
-    expect find_with_noise(steps, u64(seed), kelvins => slope * (300.0 - kelvins)) == :unclear
+    expect peak_of_noisy_curve(steps, u64(seed), kelvins => slope * (300.0 - kelvins)) == :unclear
   }
 }
 
@@ -139,21 +139,22 @@ test "a noisy curve with no peak has no point of separation, in any number of st
 test "a noisy curve's peak is found, in any number of steps" {
   steps = each(20, 200, 2000, 20_000)
   for seed in 0..5 {
-    finding = find_with_noise(steps, u64(seed), kelvins => 0.3 * ((200.0 - kelvins) / 30.0).tanh())
+    finding =
+      peak_of_noisy_curve(steps, u64(seed), kelvins => 0.3 * ((200.0 - kelvins) / 30.0).tanh())
     expect finding is :between(warmer, colder) and 226 >= warmer > colder >= 174
   }
 }
 
 // The rule at its plainest, which searches afresh after each peak that's too warm.
-fn plain_peak(points: [Point], critical_kelvins: F64) -> Finding {
-  errors = margin(points.size * points.size.bit_width())
+fn plain_peak(summaries: [Summary], critical_kelvins: F64) -> Finding {
+  errors = margin(summaries.size * summaries.size.bit_width())
   var spans = List<Span>()
-  for power in 0..points.size.bit_width() {
-    for to in (1 << power)..points.size {
+  for power in 0..summaries.size.bit_width() {
+    for to in (1 << power)..summaries.size {
       from = to - (1 << power)
-      rise = points[to].mean - points[from].mean
-      doubt = errors * points[from].error.hypot(points[to].error)
-      drop = F64((points[from].temperature - points[to].temperature).units)
+      rise = summaries[to].mean - summaries[from].mean
+      doubt = errors * summaries[from].error.hypot(summaries[to].error)
+      drop = F64((summaries[from].temperature - summaries[to].temperature).units)
       spans.push(Span { from, to, least: (rise - doubt) / drop, most: (rise + doubt) / drop })
     }
   }
@@ -162,7 +163,7 @@ fn plain_peak(points: [Point], critical_kelvins: F64) -> Finding {
     // The sort is stable, so a tie goes to the span of fewest steps, and then to the warmest.
     ranked = spans.sorted_by(span => -span.least)
     peak = ranked.first() else return :unclear
-    (warmer, colder) = (points[peak.from].temperature, points[peak.to].temperature)
+    (warmer, colder) = (summaries[peak.from].temperature, summaries[peak.to].temperature)
     if F64(colder.units) / 1000.0 < critical_kelvins {
       slower = spans.filter(span => span.most < peak.least)
       is_clear = peak.least > 0.0
@@ -181,16 +182,17 @@ data Step { extra_kelvins: Few, sixteenths: Few, is_noisy: Bool }
 test "the fastest rise is the plain search's, wherever it stops being too warm" (
   steps: List<Step>,
 ) {
-  var points = List<Point>(), temperature: Kelvin = 1_000_000, mean = 0.0
+  var summaries = List<Summary>(), temperature: Kelvin = 1_000_000, mean = 0.0
   for step in steps {
     temperature -= Kelvin.units(1000 * (1 + step.extra_kelvins))
     mean += F64(step.sixteenths) / 16.0
-    points.push(Point { temperature, mean, error: if step.is_noisy { 0.002 } else { 0.0 } })
+    summaries.push(Summary { temperature, mean, error: if step.is_noisy { 0.002 } else { 0.0 } })
   }
 
-  for point in points {
-    critical_kelvins = F64(point.temperature.units) / 1000.0
-    expect Cooling { points }.find_peak(critical_kelvins) == plain_peak(points, critical_kelvins)
+  for summary in summaries {
+    critical_kelvins = F64(summary.temperature.units) / 1000.0
+    expect Cooling { summaries }.find_peak(critical_kelvins)
+      == plain_peak(summaries, critical_kelvins)
   }
 }
 
@@ -210,49 +212,49 @@ fn Shape.mean_at(self, step: Int) -> F64 {
 // A search that goes over the cooling again for each of its stages runs out of the test's time.
 test "a long cooling is judged promptly, whatever its shape" {
   (shape, error) = (each(Shape.all), each(0.0, 0.001))
-  points = List.filled_by(30_000, step => Point {
+  summaries = List.filled_by(30_000, step => Summary {
     temperature: Kelvin.units(1_000_000 - 10 * step),
     mean: shape.mean_at(step),
     error,
   })
 
-  expect Cooling { points }.find_peak(314.1) == :unclear
+  expect Cooling { summaries }.find_peak(314.1) == :unclear
 }
 
-fn crossing_in(curve: [(Int, F64)], threshold: Threshold) -> Finding {
-  find_in_run(with_sweeps(readings_of(curve), 500), :reaching(threshold))
+fn crossing_of_curve(curve: [(Int, F64)], threshold: Threshold) -> Finding {
+  finding_of_run(with_sweeps(readings_of(curve), 500), :reaching(threshold))
 }
 
 test "a threshold's point is the step that rises to it, however warm or early" {
-  expect crossing_in(s_curve, 0.201) == :reached(400, 350, 0.201)
-  expect crossing_in(s_curve, 0.35) == :reached(350, 300, 0.35)
-  expect crossing_in(s_curve, 0.351) == :reached(300, 250, 0.351)
-  expect crossing_in(s_curve, 0.75) == :reached(250, 200, 0.75)
+  expect crossing_of_curve(s_curve, 0.201) == :reached(400, 350, 0.201)
+  expect crossing_of_curve(s_curve, 0.35) == :reached(350, 300, 0.35)
+  expect crossing_of_curve(s_curve, 0.351) == :reached(300, 250, 0.351)
+  expect crossing_of_curve(s_curve, 0.75) == :reached(250, 200, 0.75)
 }
 
 test "clumping that stays below a threshold, or is never below it, has no point" {
-  expect crossing_in(s_curve, each(0.001, 0.2, 0.751, 0.999)) == :unclear
-  expect crossing_in(s_curve[..each(0, 1)], 0.1) == :unclear
+  expect crossing_of_curve(s_curve, each(0.001, 0.2, 0.751, 0.999)) == :unclear
+  expect crossing_of_curve(s_curve[..each(0, 1)], 0.1) == :unclear
 }
 
 test "the first rise to a threshold counts, even after a dip or within the noise" {
   curve = [(500, 0.4), (400, 0.3299), (300, 0.33), (200, -0.1), (100, 0.9)]
-  expect crossing_in(curve, 0.33) == :reached(400, 300, 0.33)
+  expect crossing_of_curve(curve, 0.33) == :reached(400, 300, 0.33)
 }
 
 test "only a repeated temperature's last reading is held against a threshold" {
-  expect crossing_in([(500, 0.1), (250, 0.2), (250, 0.4)], 0.3) == :reached(500, 250, 0.3)
-  expect crossing_in([(500, 0.1), (250, 0.4), (250, 0.2), (200, 0.5)], 0.3)
+  expect crossing_of_curve([(500, 0.1), (250, 0.2), (250, 0.4)], 0.3) == :reached(500, 250, 0.3)
+  expect crossing_of_curve([(500, 0.1), (250, 0.4), (250, 0.2), (200, 0.5)], 0.3)
     == :reached(250, 200, 0.3)
-  expect crossing_in([(500, 0.1), (500, 0.4), (250, 0.5)], 0.3) == :unclear
+  expect crossing_of_curve([(500, 0.1), (500, 0.4), (250, 0.5)], 0.3) == :unclear
 }
 
 test "a rise to a threshold from one cooling into the next is no point" {
   (kelvins, sweeps) = each((301, 500), (300, 501), (250, 501), (250, 499))
   run = with_sweeps(readings_of([(400, 0.1), (300, 0.2)]), 500)
     + with_sweeps(readings_of([(kelvins, 0.4), (200, 0.5)]), sweeps)
-  expect find_in_run(run, :reaching(0.3)) == :unclear
-  expect find_in_run(run, :reaching(0.45)) == :reached(Kelvin.units(1000 * kelvins), 200, 0.45)
+  expect finding_of_run(run, :reaching(0.3)) == :unclear
+  expect finding_of_run(run, :reaching(0.45)) == :reached(Kelvin.units(1000 * kelvins), 200, 0.45)
 }
 
 // Halfway between two printed means is where two ways of rounding could differ.
@@ -263,7 +265,7 @@ test "every threshold is reached just when the table shows that it is" {
       readings = readings_of([(400, 0.0), (300, F64(units) / 1000.0 - below)])
       is_shown = report.row(readings[1]).contains(" {threshold.text()}0 ")
       if below != 0.000_05 { expect is_shown == (below < 0.000_05) }
-      expect find_in_run(with_sweeps(readings, 500), :reaching(threshold))
+      expect finding_of_run(with_sweeps(readings, 500), :reaching(threshold))
         == if is_shown { Finding.reached(400, 300, threshold) } else { :unclear }
     }
   }
@@ -300,5 +302,6 @@ fn crossing_by_eye(rows: [Row]) -> Finding {
 }
 
 test "a threshold's point is the one that's found by eye, in any schedule" (rows: List<Row>) {
-  expect find_in_run(rows.flat_map(row => row.measured()), :reaching(0.1)) == crossing_by_eye(rows)
+  expect finding_of_run(rows.flat_map(row => row.measured()), :reaching(0.1))
+    == crossing_by_eye(rows)
 }
