@@ -1,13 +1,14 @@
 import big
 import cli
 import io
+import ./crossing { Threshold }
 import ./experiment { Setup }
 import ./physics { Attraction, Edge, Sample }
 import ./pictures { Gallery }
 import ./recorder { Recorder, Subject }
 import ./report { show }
 import ./schedule { Schedule, Sweeps }
-import ./separation { Criterion, Search, Threshold }
+import ./separation { Criterion, Search }
 import ./trial { Trial }
 
 const default_reach = 5
