@@ -32,7 +32,7 @@ pub inline fn Grid.at(self, x: Int, y: Int, z: Int) -> u64 { @words[(z * @edge +
 
 // Counts, for each sample, the sites (x, y, z) whose word has that sample's bit set.
 pub fn count(edge: Edge, word: pure fn(Int, Int, Int) -> u64) -> Counts {
-  lattice.add_up(parallel.filled_by(edge, z => count_in_layer(edge, (x, y) => word(x, y, z))))
+  tally.add_up(parallel.filled_by(edge, z => count_in_layer(edge, (x, y) => word(x, y, z))))
 }
 
 simd fn count_in_layer(edge: Edge, word: fn(Int, Int) -> u64) -> Counts {

@@ -98,17 +98,17 @@ pub fn Lattice.b_counts(self) -> Counts {
 
   parts = parallel.filled_by(@edge, plane => count_b(@planes[plane]))
   prove every sample in 0..64 {
-    sum_of(parts, @edge, sample) == model.b_count(@sample(sample))
+    tally.sum_of(parts, @edge, sample) == model.b_count(@sample(sample))
   } by {
     cube.same_sums(
       @edge,
-      plane => part_of(parts, plane, sample),
+      plane => tally.part_of(parts, plane, sample),
       plane => samples.b_count(planes, plane, sample),
     )
     samples.planes_hold_every_b(planes, @edge, sample)
   }
 
-  add_up(parts)
+  tally.add_up(parts)
 }
 
 // Each sample's energy, in units of the attraction.
@@ -121,39 +121,18 @@ pub fn Lattice.unlike_bonds(self) -> Counts {
     @edge,
     plane => count_unlike(@planes[plane], @planes[wrap(plane + 1, @edge)]),
   )
-  prove every sample in 0..64 { sum_of(parts, edge, sample) == model.energy(@sample(sample)) } by {
+  prove every sample in 0..64 {
+    tally.sum_of(parts, edge, sample) == model.energy(@sample(sample))
+  } by {
     cube.same_sums(
       edge,
-      plane => part_of(parts, plane, sample),
+      plane => tally.part_of(parts, plane, sample),
       plane => samples.unlike_count(planes, edge, plane, sample),
     )
     samples.planes_hold_every_bond(planes, edge, sample)
   }
 
-  add_up(parts)
-}
-
-pub fn add_up(parts: [Counts]) -> Counts {
-  claim every sample in 0..64 { result[sample] == sum_of(parts, parts.size, sample) }
-
-  var counts = [0; sample_count]
-  for part in parts { add_counts(edit counts, part) }
-
-  counts
-}
-
-fn add_counts(edit counts: Counts, more: Counts) {
-  claim every sample in 0..64 { counts[sample] == (old counts)[sample] + more[sample] }
-
-  for sample in 0..sample_count { counts[sample] += more[sample] }
-}
-
-spec fn sum_of(parts: [Counts], count: Int, sample: Int) -> Int {
-  sum_to(count, i => part_of(parts, i, sample))
-}
-
-spec fn part_of(parts: [Counts], i: Int, sample: Int) -> Int {
-  if parts.get(i) is some(counts) { counts.get(sample) else 0 } else { 0 }
+  tally.add_up(parts)
 }
 
 simd fn count_b(plane: Plane) -> Counts {

@@ -172,3 +172,27 @@ inline fn add_word(edit counts: Counts, word: u64, worth: Int) {
     counts[sample] += if (word >> sample) & 1 == 1 { worth } else { 0 }
   }
 }
+
+// Adds up the counts that cores have made of separate parts.
+pub fn add_up(parts: [Counts]) -> Counts {
+  claim every sample in 0..64 { result[sample] == sum_of(parts, parts.size, sample) }
+
+  var counts = [0; sample_count]
+  for part in parts { add_counts(edit counts, part) }
+
+  counts
+}
+
+fn add_counts(edit counts: Counts, more: Counts) {
+  claim every sample in 0..64 { counts[sample] == (old counts)[sample] + more[sample] }
+
+  for sample in 0..sample_count { counts[sample] += more[sample] }
+}
+
+pub spec fn sum_of(parts: [Counts], count: Int, sample: Int) -> Int {
+  sum_to(count, i => part_of(parts, i, sample))
+}
+
+pub spec fn part_of(parts: [Counts], i: Int, sample: Int) -> Int {
+  if parts.get(i) is some(counts) { counts.get(sample) else 0 } else { 0 }
+}
