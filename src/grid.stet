@@ -4,9 +4,8 @@ import parallel
 import ./lattice { Lattice }
 import ./model
 import ./physics { Edge }
-import ./rows { lanes, row }
 import ./samples { site_with_index }
-import ./tally { Counts, Tally, line_digits, plane_digits }
+import ./tally { Counts }
 
 pub data Grid { edge: Edge, words: List<u64> } where words.size == edge * edge * edge
 
@@ -32,33 +31,5 @@ pub inline fn Grid.at(self, x: Int, y: Int, z: Int) -> u64 { @words[(z * @edge +
 
 // Counts, for each sample, the sites (x, y, z) whose word has that sample's bit set.
 pub fn count(edge: Edge, word: pure fn(Int, Int, Int) -> u64) -> Counts {
-  tally.add_up(parallel.filled_by(edge, z => count_in_layer(edge, (x, y) => word(x, y, z))))
-}
-
-simd fn count_in_layer(edge: Edge, word: fn(Int, Int) -> u64) -> Counts {
-  var layer = Tally<plane_digits>.new()
-  for y in 0..edge {
-    // 1024 lines of this fit in `plane_digits`.
-    invariant layer.most <= 384 * y
-
-    layer.add(count_in_line(edge, x => word(x, y)))
-  }
-
-  layer.counts()
-}
-
-inline fn count_in_line(edge: Edge, word: fn(Int) -> u64) -> Tally<line_digits> {
-  claim result.most <= 384
-
-  var line = Tally<line_digits>.new(), x = 0
-  while x < edge {
-    // A row is allowed 3 for each lane, so the longest line is allowed 384.
-    invariant line.most * lanes == 3 * x, x % lanes == 0, x < edge + lanes
-
-    ones = row(k => if x + k < edge { word(x + k) } else { 0 })
-    line.add(tally.of_row(ones, [0; lanes], edge - x))
-    x += lanes
-  }
-
-  line
+  tally.add_up(parallel.filled_by(edge, z => tally.of_words(edge, (x, y) => word(x, y, z))))
 }

@@ -11,7 +11,7 @@ import ./planes { Plane, wrap }
 import ./rows { Row, lanes, row }
 import ./course { Course }
 import ./sweeps { Sharing }
-import ./tally { Counts, Tally, line_digits, number_in, plane_digits }
+import ./tally { Counts, Square, number_in }
 
 pub type Lattice { pub readonly edge: Edge, planes: List<Plane> }
   claim samples.is_whole(@planes, @edge)
@@ -138,86 +138,43 @@ pub fn Lattice.unlike_bonds(self) -> Counts {
 simd fn count_b(plane: Plane) -> Counts {
   claim every sample in 0..64 { result[sample] == plane.b_count(sample) }
 
-  var total = Tally<plane_digits>.new()
-  for line in 0..plane.edge {
-    // 1024 lines of this fit in `plane_digits`.
-    invariant total.most <= 384 * line
-
-    total.add(b_in_line(plane, line))
-  }
-
-  total.counts()
+  tally.of_square(AtomsOfB { plane })
 }
 
-inline fn b_in_line(plane: Plane, line: Int) -> Tally<line_digits> {
-  claim result.most <= 384,
-    every sample in 0..64 { result.total(sample) == plane.b_in_line(line, sample) }
+data AtomsOfB { plane: read Plane }
 
-  var total = Tally<line_digits>.new(), at = 0
-  while at < plane.edge {
-    // A lane gains at most 3 from each row, so 384 from the longest line.
-    invariant total.most * lanes == 3 * at
+AtomsOfB is Square {
+  inline fn edge(self) -> Edge { @plane.edge }
 
-    (ones, twos) = (plane.row(line, at), [u64(0); lanes])
-    total.add(tally.of_row(ones, twos, plane.edge - at))
-    prove every sample in 0..64 {
-      total.total(sample)
-        == sum_to(min(at + lanes, plane.edge), i => Int(has_bit(plane.word(line, i), sample)))
-    } by {
-      cube.carries_on(
-        i => Int(has_bit(plane.word(line, i), sample)),
-        at,
-        min(plane.edge - at, lanes),
-        k => number_in(ones, twos, k, sample),
-      )
-    }
-
-    at += lanes
+  spec fn number(self, line: Int, at: Int, sample: Int) -> Int {
+    Int(has_bit(@plane.word(line, at), sample))
   }
 
-  total
+  inline fn numbers(self, line: Int, at: Int) -> (Row, Row) { (@plane.row(line, at), [0; lanes]) }
 }
 
-// Counts the three bonds that start at each site of `here`.
 simd fn count_unlike(here: Plane, next: Plane) -> Counts {
   require next.edge == here.edge
   claim every sample in 0..64 {
     result[sample] == samples.unlike_in_plane(here, next, sample)
   }
 
-  var total = Tally<plane_digits>.new()
-  for line in 0..here.edge { total.add(unlike_in_line(here, next, line)) }
-
-  total.counts()
+  tally.of_square(UnlikeBonds { here, next })
 }
 
-inline fn unlike_in_line(here: Plane, next: Plane, line: Int) -> Tally<line_digits> {
-  proved require next.edge == here.edge
-  claim result.most <= 384,
-    every sample in 0..64 {
-      result.total(sample) == samples.unlike_in_line(here, next, line, sample)
-    }
+// Three bonds start at each site of `here`.
+data UnlikeBonds { here: read Plane, next: read Plane } where next.edge == here.edge
 
-  var total = Tally<line_digits>.new(), at = 0
-  while at < here.edge {
-    (ones, twos) = unlike_in_row(here, next, line, at)
-    total.add(tally.of_row(ones, twos, here.edge - at))
-    prove every sample in 0..64 {
-      total.total(sample)
-        == sum_to(min(at + lanes, here.edge), i => samples.unlike_at(here, next, line, i, sample))
-    } by {
-      cube.carries_on(
-        i => samples.unlike_at(here, next, line, i, sample),
-        at,
-        min(here.edge - at, lanes),
-        k => number_in(ones, twos, k, sample),
-      )
-    }
+UnlikeBonds is Square {
+  inline fn edge(self) -> Edge { @here.edge }
 
-    at += lanes
+  spec fn number(self, line: Int, at: Int, sample: Int) -> Int {
+    samples.unlike_at(@here, @next, line, at, sample)
   }
 
-  total
+  inline fn numbers(self, line: Int, at: Int) -> (Row, Row) {
+    unlike_in_row(@here, @next, line, at)
+  }
 }
 
 inline fn unlike_in_row(here: Plane, next: Plane, line: Int, at: Int) -> (Row, Row) {

@@ -2,29 +2,30 @@
 part proofs/tally
 
 import ./cube { sum_to }
-import ./physics { sample_count }
+import ./physics { Edge, sample_count }
 import ./rows { Row, add_bits, lanes, row }
 
 // A number for each sample.
 pub type Counts = [Int; sample_count]
 
-// A lane gets an eighth of the words, and at most 3 from each. These are enough digits for that in
-// a line of 1024, and in a plane of 1024 lines.
-pub const line_digits = 9
-pub const plane_digits = 19
+// A lane gets an eighth of the sites, and at most 3 from each. The digits are enough for that in a
+// line of 1024, and in a square of 1024 lines.
+const most_in_line = 3 * 1024 / lanes
+const line_digits = 9
+const square_digits = 19
 
 // A binary counter for each sample and lane. `digits[i]` has those that are worth 2^i.
-pub type Tally<size> { digits: [Row; size], pub readonly most: ProofOnly<Int> }
+type Tally<size> { digits: [Row; size], most: ProofOnly<Int> }
   claim 0 <= @most < 1 << 32,
     every sample in 0..64 {
       every k in 0..lanes { value(@digits, size, k, sample) <= @most }
     }
 
-pub spec fn Tally.total<size>(self, sample: Int) -> Int {
+spec fn Tally.total<size>(self, sample: Int) -> Int {
   sum_to(lanes, k => value(@digits, size, k, sample))
 }
 
-pub inline fn Tally.new<size>() -> Tally<size> {
+inline fn Tally.new<size>() -> Tally<size> {
   claim result.most == 0, every sample in 0..64 { result.total(sample) == 0 }
 
   digits = [[u64(0); lanes]; size]
@@ -33,7 +34,7 @@ pub inline fn Tally.new<size>() -> Tally<size> {
 }
 
 // A row of numbers from 0 to 3. The lanes from `count` on are left out.
-pub inline fn of_row(ones: Row, twos: Row, count: Int) -> Tally<2> {
+inline fn of_row(ones: Row, twos: Row, count: Int) -> Tally<2> {
   claim result.most == 3,
     every sample in 0..64 {
       result.total(sample) == sum_to(min(count, lanes), k => number_in(ones, twos, k, sample))
@@ -90,7 +91,7 @@ pub inline fn add_rows(a: Row, b: Row, c: Row) -> (Row, Row) {
 }
 
 // Each caller has to prove that nothing is carried out of the top digit.
-pub inline fn Tally.add<size, short>(edit self, more: Tally<short>) {
+inline fn Tally.add<size, short>(edit self, more: Tally<short>) {
   proved require short <= size < 32, @most + more.most < 1 << size
   claim @most == old @most + more.most
   claim every sample in 0..64 {
@@ -137,7 +138,7 @@ inline fn add_row(edit total: Row, more: Row, edit carry: Row) {
   for k in 0..lanes { (total[k], carry[k]) = add_bits(total[k], more[k], carry[k]) }
 }
 
-pub simd fn Tally.counts<size>(self) -> Counts {
+simd fn Tally.counts<size>(self) -> Counts {
   proved require size < 32
   claim every sample in 0..64 { result[sample] == @total(sample) }
 
@@ -171,6 +172,94 @@ inline fn add_word(edit counts: Counts, word: u64, worth: Int) {
   for sample in 0..sample_count {
     counts[sample] += if (word >> sample) & 1 == 1 { worth } else { 0 }
   }
+}
+
+// A square of sites, each of which has a number from 0 to 3 in every sample.
+pub trait Square {
+  edge(self) -> Edge
+  spec number(self, line: Int, at: Int, sample: Int) -> Int
+
+  // Returns the ones and the twos of a row of those numbers. Lanes past the line's end are ignored.
+  numbers(self, line: Int, at: Int) -> (Row, Row)
+}
+
+// Adds up each sample's numbers.
+pub inline fn of_square<S: Square>(square: S) -> Counts {
+  claim every sample in 0..64 {
+    result[sample] == sum_to(square.edge(), line => line_sum(square, line, sample))
+  }
+
+  var total = Tally<square_digits>.new()
+  for line in 0..square.edge() {
+    invariant total.most <= most_in_line * line
+
+    total.add(of_line(square, line))
+  }
+
+  total.counts()
+}
+
+inline fn of_line<S: Square>(square: S, line: Int) -> Tally<line_digits> {
+  claim result.most <= most_in_line,
+    every sample in 0..64 { result.total(sample) == line_sum(square, line, sample) }
+
+  edge = square.edge()
+  var total = Tally<line_digits>.new(), at = 0
+  while at < edge {
+    // A lane gains at most 3 from each row.
+    invariant total.most * lanes == 3 * at
+
+    (ones, twos) = square.numbers(line, at)
+    total.add(of_row(ones, twos, edge - at))
+    prove every sample in 0..64 {
+      total.total(sample) == sum_to(min(at + lanes, edge), i => square.number(line, i, sample))
+    } by {
+      cube.carries_on(
+        i => square.number(line, i, sample),
+        at,
+        min(edge - at, lanes),
+        k => number_in(ones, twos, k, sample),
+      )
+    }
+
+    at += lanes
+  }
+
+  total
+}
+
+spec fn line_sum<S: Square>(square: S, line: Int, sample: Int) -> Int {
+  sum_to(square.edge(), at => square.number(line, at, sample))
+}
+
+// Counts each sample's set bits in a square of words, where `word(x, y)` is at x on line y.
+//
+// This repeats the loops of `of_square`, since a Square can't hold a closure. Nor can `of_square`
+// take one and keep its proof, which needs a `number` that's known at every site and can't panic.
+pub simd fn of_words(edge: Edge, word: fn(Int, Int) -> u64) -> Counts {
+  var total = Tally<square_digits>.new()
+  for y in 0..edge {
+    invariant total.most <= most_in_line * y
+
+    total.add(of_line_of_words(edge, x => word(x, y)))
+  }
+
+  total.counts()
+}
+
+inline fn of_line_of_words(edge: Edge, word: fn(Int) -> u64) -> Tally<line_digits> {
+  claim result.most <= most_in_line
+
+  var total = Tally<line_digits>.new(), x = 0
+  while x < edge {
+    invariant total.most * lanes == 3 * x, x % lanes == 0, x < edge + lanes
+
+    ones = row(k => if x + k < edge { word(x + k) } else { 0 })
+    total.add(of_row(ones, [0; lanes], edge - x))
+    x += lanes
+  }
+
+  total
 }
 
 // Adds up the counts that cores have made of separate parts.

@@ -1,4 +1,4 @@
-fn of_line(size: Int, numbers: fn(Int) -> (Row, Row)) -> Tally<line_digits> {
+fn line_of(size: Int, numbers: fn(Int) -> (Row, Row)) -> Tally<line_digits> {
   var line = Tally<line_digits>.new()
   for at in 0..size by lanes {
     (ones, twos) = numbers(at)
@@ -10,9 +10,9 @@ fn of_line(size: Int, numbers: fn(Int) -> (Row, Row)) -> Tally<line_digits> {
 
 test "a tally has the sum of each sample's numbers" (ones: [u64; 24], twos: [u64; 24], cut: u8) {
   size = Int(cut) % 25
-  var tally = Tally<plane_digits>.new()
+  var tally = Tally<square_digits>.new()
   for _ in 0..3 {
-    tally.add(of_line(size, at => (rows.load(ones, at), rows.load(twos, at))))
+    tally.add(line_of(size, at => (rows.load(ones, at), rows.load(twos, at))))
   }
 
   for sample, count in tally.counts() {
@@ -24,7 +24,7 @@ test "a tally has the sum of each sample's numbers" (ones: [u64; 24], twos: [u64
 
 test "a tally has room for every bond of the largest plane" {
   full = [u64.max_value(); lanes]
-  var tally = Tally<plane_digits>.new()
-  for _ in 0..1024 { tally.add(of_line(1024, _ => (full, full))) }
+  var tally = Tally<square_digits>.new()
+  for _ in 0..1024 { tally.add(line_of(1024, _ => (full, full))) }
   expect tally.counts() == [3 * 1024 * 1024; 64]
 }
