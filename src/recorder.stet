@@ -69,8 +69,9 @@ pub fn Recorder.add(
   }
 }
 
-// The side view comes first, since scoring uses the film up.
-fn judge(experiment: Experiment, reach: Int) -> Judgment {
+// The side view comes first, since scoring uses the film up. Without `inline`, the search for live
+// atoms compiles to about 3% more instructions.
+inline fn judge(experiment: Experiment, reach: Int) -> Judgment {
   film = Film.new(Grid.of(experiment.lattice))
   side_view = Sheet.side_view(film)
   Judgment { side_view, samples: scores.measure(film, experiment.setup, reach) }
