@@ -106,10 +106,3 @@ pub spec fn Plane.sites(self, line: Int) -> [u64] {
 pub spec fn Plane.differs_only_in(self, after: Plane, line: Int) -> Bool {
   after.edge == @edge and differs_only_in(@words, after.words, @edge, line, line)
 }
-
-pub proof fn Plane.other_lines_stay(self, after: Plane, line: Int, other: Int) {
-  require @differs_only_in(after, line), 0 <= line < @edge, 0 <= other < @edge, other != line
-  claim every at in 0..@edge { after.word(other, at) == @word(other, at) }
-
-  lines_are_apart(@edge, line, other)
-}
