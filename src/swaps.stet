@@ -212,14 +212,14 @@ pub inline fn Batch.decide<depth>(
 
   // Going up from the last digit lets each one overrule those after it.
   var race = Race { below: [0; lanes], settled: [0; lanes] }
-  spec view = View { offers, chances, positions, depth }
+  spec inputs = RowInputs { offers, chances, positions, depth }
   for back in 1..depth {
-    invariant view.has_raced(race, depth - back + 1)
+    invariant inputs.has_raced(race, depth - back + 1)
 
     spec before = race
     chance = @chance_digits(chances.recipes[depth - back])
     race.add(digits[depth - back], chance)
-    proof view.race_goes_on(self, depth - back, chance, before, race)
+    proof inputs.race_goes_on(self, depth - back, chance, before, race)
   }
 
   // A number whose top digit is 1 is above any chance that's less than even.
@@ -229,7 +229,7 @@ pub inline fn Batch.decide<depth>(
     spec before = race
     chance = @chance_digits(chances.recipes[0])
     race.add(digits[0], chance)
-    proof view.race_goes_on(self, 0, chance, before, race)
+    proof inputs.race_goes_on(self, 0, chance, before, race)
     above = row(k => above[k] & level[k])
   }
 
@@ -248,7 +248,7 @@ pub inline fn Batch.decide<depth>(
       == offers.sites(k).verdict(chances.whole(), positions[k])
   } by {
     prove differ[k] == offers.sites(k).first ^ offers.sites(k).second
-    view.lane(k)
+    inputs.lane(k)
       .race_ends(race.below[k], race.settled[k], depth, above[k], accepted[k], @slot(at + k))
   }
 

@@ -234,21 +234,28 @@ spec fn Slot.has_slope(self, slope: Slope) -> Bool {
 }
 
 // All that decides a row.
-spec data View { offers: Offers, chances: SlicedChances, positions: Row, depth: Int }
+spec data RowInputs { offers: Offers, chances: SlicedChances, positions: Row, depth: Int }
 
-spec fn View.lane(self, k: Int) -> Lane {
+spec fn RowInputs.lane(self, k: Int) -> Lane {
   require 0 <= k < lanes
 
   Lane { sites: @offers.sites(k), chances: @chances, offer: @positions[k] }
 }
 
-spec fn View.has_raced(self, race: Race, from: Int) -> Bool {
+spec fn RowInputs.has_raced(self, race: Race, from: Int) -> Bool {
   every k in 0..lanes {
     @lane(k).has_raced(race.below[k], race.settled[k], from, @depth)
   }
 }
 
-proof fn View.race_goes_on(self, batch: Batch, place: Int, chance: Row, before: Race, after: Race) {
+proof fn RowInputs.race_goes_on(
+  self,
+  batch: Batch,
+  place: Int,
+  chance: Row,
+  before: Race,
+  after: Race,
+) {
   require 0 <= place < @depth <= max_depth,
     batch.has_terms_of(@offers),
     @has_raced(before, place + 1)
