@@ -1,15 +1,7 @@
 #!/bin/sh
-# A seed gives the same table, CSV and pictures as it did before the program was tuned.
+# A seed always gives the same table, CSV and pictures, so that a user can repeat an old run.
 set -eu
-
-check() {
-  expected=$1
-  shift
-  rm -rf run
-  "$PROGRAM" "$@" --out run > out
-  found=$(cat out run/clumping.csv run/*.png | cksum | cut -d' ' -f1)
-  [ "$found" = "$expected" ] || { echo "the results have changed for $*"; exit 1; }
-}
+. "$(dirname "$0")/checksum.sh"
 
 check 386271887 --size 3 --schedule 500:0:250
 check 4078366279 --size 7 --attraction 0 --schedule 0@50 --seed 0
