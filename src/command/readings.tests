@@ -30,6 +30,44 @@ test "it prints a row for each temperature" with scenarios {
   })
 }
 
+test "README.md's example runs as shown" with scenarios {
+  with_tool(() => {
+    run = run_command("--size 12 --schedule 500:100:50 --sweeps 100")
+    expect run.exit_code == 0
+    expect run.stdout == """
+      64 samples of 12 x 12 x 12 sites, each with 864 A and 864 B
+      Attraction 12 meV, seed 1
+
+         kelvin  clumping   error  0 = mixed                            separated = 1
+            500    0.1512  0.0018  ███████▌
+            450    0.1722  0.0023  ████████▋
+            400    0.2006  0.0020  ██████████
+            350    0.2376  0.0028  ███████████▉
+            300    0.3203  0.0036  ████████████████
+            250    0.4692  0.0040  ███████████████████████▌
+            200    0.6215  0.0037  ███████████████████████████████▏
+            150    0.7231  0.0026  ████████████████████████████████████▏
+            100    0.7671  0.0022  ██████████████████████████████████████▍
+
+      Sample 0 at z = 0, with B filled in:
+
+      500 K            400 K            250 K            100 K
+      ┌────────────┐   ┌────────────┐   ┌────────────┐   ┌────────────┐
+      │▀▀▀   █▄▄▄▀▀│   │▀  ▀▀▀ ██▀█ │   │   ▄████▀█▀ │   │     ▄███   │
+      │▄  ▄ █▀▀█▄▄▄│   │█    █▀▄█▀▀▀│   │     ▀▀█▀▀  │   │     ████▄  │
+      │█   ▀▀      │   │ ▄ ▄█▄██▄ ▄ │   │     ▄▀     │   │   ▀██████  │
+      │█     ▄  ▄▄▄│   │   ▀▀▀▀▀   ▄│   │    ▀ █▄██▄▄│   │█    ▀▀█████│
+      │█▄█▄▄ ▄█ ██ │   │▀▄██     ▄  │   │      █████▀│   │       ███▀ │
+      │██▄▄▀███ ██▄│   │▄▀ █▄▄ ███ ▄│   │  ▄  ███ ▄█ │   │      █████ │
+      └────────────┘   └────────────┘   └────────────┘   └────────────┘
+
+      The ingredients separated fastest between 300 K and 200 K.
+      An even mix would start to separate at 314.1 K, given endless room and time.
+
+      """
+  })
+}
+
 test "the seed decides the results" with scenarios {
   with_tool(() => {
     options = "--size 4 --schedule 300@3"
