@@ -191,6 +191,7 @@ pub inline fn of_square<S: Square>(square: S) -> Counts {
 
   var total = Tally<square_digits>.new()
   for line in 0..square.edge() {
+    // 1024 lines of this fit in `square_digits`.
     invariant total.most <= most_in_line * line
 
     total.add(of_line(square, line))
@@ -239,6 +240,7 @@ spec fn line_sum<S: Square>(square: S, line: Int, sample: Int) -> Int {
 pub simd fn of_words(edge: Edge, word: fn(Int, Int) -> u64) -> Counts {
   var total = Tally<square_digits>.new()
   for y in 0..edge {
+    // 1024 lines of this fit in `square_digits`.
     invariant total.most <= most_in_line * y
 
     total.add(of_line_of_words(edge, x => word(x, y)))
@@ -252,6 +254,7 @@ inline fn of_line_of_words(edge: Edge, word: fn(Int) -> u64) -> Tally<line_digit
 
   var total = Tally<line_digits>.new(), x = 0
   while x < edge {
+    // A lane gains only 1 from each row, but `of_row` allows it 3.
     invariant total.most * lanes == 3 * x, x % lanes == 0, x < edge + lanes
 
     ones = row(k => if x + k < edge { word(x + k) } else { 0 })
