@@ -297,5 +297,6 @@ cores of a shared machine, where times vary by about a fifth.
 - A module's tests are beside it, and the whole command's are in src/command/. The scripts in test/ try
   the built program, and test/answers.sh is the one that keeps each seed's results the same.
 
-`stet prove` checks the proofs, and `stet test --scripts` runs the tests. That leaves out the scripts in
-slow/, which run the largest sizes and time `--film`. Run one as in `PROGRAM=tmp/main slow/film.sh`.
+`stet prove --thorough` checks the proofs, and `stet test --thorough --scripts` runs the tests. That
+leaves out the scripts in slow/, which run the largest sizes and time `--film`. Run one as in
+`PROGRAM=tmp/main slow/film.sh`.
